@@ -1,0 +1,150 @@
+// The guide's clock, and the real minutes that make up each night on it.
+import time { Date }
+import tzdata
+import zone
+
+pub const day_minutes = 1440
+const noon = 720
+
+// How many minutes the clock is ahead of UTC.
+pub type Offset = Int where -day_minutes < it < day_minutes
+
+// Reads HH:MM, from 00:00 to 24:00, as minutes since midnight.
+pub fn parse_clock_time(text: Str) -> Int? {
+  (hours, some(minutes)) = text.cut(':') else return none
+  if hours.size != 2 or minutes.size != 2 { return none }
+  hour = Int(try hours.parse_digits(10))
+  minute = Int(try minutes.parse_digits(10))
+  if minute < 60 and hour * 60 + minute <= day_minutes { hour * 60 + minute } else { none }
+}
+
+pub fn clock_time_text(minutes: Int) -> Text {
+  "{(minutes / 60).zero_pad(2)}:{(minutes % 60).zero_pad(2)}"
+}
+
+// Returns what the clock shows this many minutes after noon.
+pub fn after_noon_text(minutes: Int) -> Text {
+  clock_time_text((noon + minutes).floor_mod(day_minutes))
+}
+
+fn parse_offset(text: Str) -> Offset? {
+  if text.strip_prefix("-") is some(behind) { return Offset.of(-(try parse_clock_time(behind))) }
+  Offset.of(try parse_clock_time(try text.strip_prefix("+")))
+}
+
+pub fn offset_text(offset: Offset) -> Text {
+  (if offset < 0 { "-" } else { "+" }) + clock_time_text(offset.abs())
+}
+
+// When the clock reaches `minutes` past midnight on `date`, it's set to a new offset.
+pub data Change { date: Date, minutes: Int, offset: Offset } where 0 <= minutes <= day_minutes
+
+pub Change is Shown {
+  fn text(self) -> Text { "{@date}T{clock_time_text(@minutes)}={offset_text(@offset)}" }
+}
+
+pub Change is FromText {
+  misfit = "has to be like 2026-10-25T04:00=+02:00"
+
+  fn read(text: Str) -> Change? {
+    (when, some(offset)) = text.cut('=') else return none
+    (date, some(time_of_day)) = when.cut('T') else return none
+    Change {
+      date: try Date.parse(date),
+      minutes: try parse_clock_time(time_of_day),
+      offset: try parse_offset(offset),
+    }
+  }
+}
+
+fn Change.reading(self) -> Int { @date.day_number() * day_minutes + @minutes }
+
+pub table ClockError | message: LogLine {
+  unknown_zone       | "--zone has to be a name like Europe/Helsinki or an offset like +02:00"
+  zone_has_changes   | "--change needs a --zone that's an offset, like +03:00"
+  changes_overlap    | "one --change is at a time that another repeats or skips"
+}
+
+pub type WallClock { rules: zone.Zone, pub readonly name: Text }
+
+fn zone_offset(offset: Offset) -> zone.Offset { zone.Offset { seconds: offset * 60, name: "" } }
+
+// `name` is a zone of the tz database, or the offset before the earliest of `changes`.
+pub fn WallClock.new(name: Str, changes: [Change] = []) -> WallClock {
+  first = parse_offset(name) else {
+    rules = tzdata.load(name) else fail ClockError.unknown_zone
+    if not changes.is_empty() { fail ClockError.zone_has_changes }
+    return WallClock { rules, name }
+  }
+
+  var steps = List<(Moment, zone.Offset)>(), offset = first
+  var last_minute = Int.min_value(), last_reading = Int.min_value()
+  for change in changes.sorted_by(change => change.reading()) {
+    minute = change.reading() - offset
+    if minute <= last_minute or change.reading() == last_reading { fail ClockError.changes_overlap }
+    steps.push((moment(minute), zone_offset(change.offset)))
+    offset = change.offset
+    last_minute = minute
+    last_reading = change.reading()
+  }
+
+  WallClock {
+    rules: zone.Zone.from_changes(zone_offset(first), steps),
+    name: "UTC{name}" + if changes.is_empty() { "" } else { " with changes" },
+  }
+}
+
+// In this program a `minute` is a real one, counted from the start of 1970 in UTC.
+pub fn moment(minute: Int) -> Moment { Moment.from_seconds(minute * 60) }
+
+// The odd seconds of old local mean times are dropped.
+pub fn WallClock.offset_at(self, minute: Int) -> Offset {
+  seconds = @rules.offset_at(moment(minute)).seconds
+  Offset.of(seconds.floor_div(60)) else panic("no zone is a whole day from UTC")
+}
+
+// Returns what the clock shows at `minute`, in minutes after noon on the day with this number.
+fn WallClock.after_noon(self, day: Int, minute: Int) -> Int {
+  minute + @offset_at(minute) - (day * day_minutes + noon)
+}
+
+// Returns the first minute at which the clock has reached noon on the day with this number.
+fn WallClock.first_noon(self, day: Int) -> Int {
+  var minute = day * day_minutes + noon - day_minutes
+  while @after_noon(day, minute) < 0 { minute += 1 }
+  minute
+}
+
+// The real minutes from one noon to the next. There are 1,440, unless the clock changes.
+pub data Timeline {
+  start: Int,
+  // What the clock shows at `start` and at each minute after it, in minutes after noon.
+  readings: List<Int>,
+}
+
+pub fn WallClock.night_of(self, date: Date) -> Timeline {
+  day = date.day_number()
+  start = @first_noon(day)
+  var readings = List<Int>()
+  for minute in start..@first_noon(day + 1) { readings.push(@after_noon(day, minute)) }
+  Timeline { start, readings }
+}
+
+// Returns the first minute at which the clock shows `reading` or something later.
+pub fn Timeline.minute_reaching(self, reading: Int) -> Int {
+  @start + (@readings.find_where(shown => shown >= reading) else @readings.size)
+}
+
+// The clock reaches `from` and is set to `to`. Both are in minutes after noon.
+pub data Jump { from: Int, to: Int }
+
+pub fn Timeline.jumps(self) -> List<Jump> {
+  var jumps = List<Jump>(), expected = 0
+  for reading in @readings {
+    if reading != expected { jumps.push(Jump { from: expected, to: reading }) }
+    expected = reading + 1
+  }
+
+  if expected != day_minutes { jumps.push(Jump { from: expected, to: day_minutes }) }
+  jumps
+}

@@ -1,0 +1,67 @@
+fn day(text: Str) -> Date { Date.parse(text) else panic("not a date") }
+fn change(text: Str) -> Change { Change.read(text) else panic("not a change") }
+
+test "an ordinary night runs from local noon for 24 hours" {
+  night = WallClock("Europe/Helsinki").night_of(day("2026-12-21"))
+  expect time.format(moment(night.start)) == "2026-12-21T10:00:00.000Z"
+  expect night.readings == List.filled_by(1440, i => i)
+  expect night.jumps().is_empty()
+}
+
+test "the autumn change repeats 03:00 to 04:00" {
+  night = WallClock("Europe/Helsinki").night_of(day("2026-10-24"))
+  expect night.readings.size == 1500
+  expect night.jumps() == [Jump { from: 960, to: 900 }]
+  expect night.minute_reaching(930) == night.start + 930
+  expect night.minute_reaching(960) == night.start + 1020
+}
+
+test "the spring change skips 03:00 to 04:00" {
+  night = WallClock("Europe/Helsinki").night_of(day("2027-03-27"))
+  expect night.readings.size == 1380
+  expect night.jumps() == [Jump { from: 900, to: 960 }]
+  expect night.minute_reaching(930) == night.start + 900
+  expect night.minute_reaching(1440) == night.start + 1380
+}
+
+test "Samoa's skipped date leaves two half nights" {
+  clock = WallClock("Pacific/Apia")
+  expect clock.night_of(day("2011-12-29")).jumps() == [Jump { from: 720, to: 1440 }]
+  expect clock.night_of(day("2011-12-30")).jumps() == [Jump { from: 0, to: 720 }]
+}
+
+test "changes given by hand, in any order, match the named zone" {
+  changes = [change("2027-03-28T03:00=+03:00"), change("2026-10-25T04:00=+02:00")]
+  date = day(each("2026-10-23", "2026-10-24", "2026-10-25", "2027-03-27", "2027-03-28"))
+  expect WallClock("+03:00", changes).night_of(date) == WallClock("Europe/Helsinki").night_of(date)
+}
+
+test "clocks that make no sense are refused" {
+  spring = change("2027-03-28T03:00=+03:00")
+  expect WallClock(each("Lapland", "", "+2", "02:00", "+24:00", "+02:60")) fails :unknown_zone
+  expect WallClock("Europe/Helsinki", [spring]) fails :zone_has_changes
+  expect WallClock("+02:00", [spring, change("2027-03-28T03:30=+02:00")]) fails :changes_overlap
+  expect WallClock("+04:00", [spring, spring]) fails :changes_overlap
+}
+
+test "a change reads back as it's written" (given: Change) {
+  expect Change.read("{given}") == given
+}
+
+type Minutes = Int where 0 <= it <= 1440
+
+test "each minute is in one night, however the clock is changed" (
+  before: Offset,
+  after: Offset,
+  minutes: Minutes,
+) {
+  given = Change { date: day("2027-01-10"), minutes, offset: after }
+  clock = WallClock(offset_text(before), [given])
+  var end = clock.night_of(day("2027-01-07")).start
+  for date in day("2027-01-07").through(day("2027-01-13")) {
+    night = clock.night_of(date)
+    expect night.start == end
+    expect night.readings.all(reading => reading < 1440)
+    end += night.readings.size
+  }
+}
