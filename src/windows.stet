@@ -1,0 +1,171 @@
+// Chooses a night's best tour window from what is known about each of its minutes.
+import ./clocks { day_minutes }
+
+type ClockTime = Int where 0 <= it < day_minutes
+
+// The guide's working hours, in minutes since midnight. If the two are equal, that's the whole day.
+pub data Hours { start: ClockTime, end: ClockTime }
+
+pub Hours is Shown {
+  fn text(self) -> Text {
+    "{clocks.clock_time_text(@start)}-{clocks.clock_time_text(@end)}"
+  }
+}
+
+pub Hours is FromText {
+  misfit = "has to be like 18:00-02:00"
+
+  fn read(text: Str) -> Hours? {
+    (start, some(end)) = text.cut('-') else return none
+    Hours {
+      start: (try clocks.parse_clock_time(start)) % day_minutes,
+      end: (try clocks.parse_clock_time(end)) % day_minutes,
+    }
+  }
+}
+
+// Whether the guide works in the minute that begins at `reading` minutes after noon. A clock that's
+// set back can show a time from before the night's noon, which has no place in its column.
+pub fn Hours.covers(self, reading: Int) -> Bool {
+  if not (0 <= reading < day_minutes) { return false }
+  since_start = (reading + day_minutes / 2 - @start).floor_mod(day_minutes)
+  since_start <= (@end - @start - 1).floor_mod(day_minutes)
+}
+
+// A length in minutes.
+pub type Length = Int where it >= 1
+
+// What a window has to meet.
+pub data Terms {
+  hours: Hours,
+  max_sun_height: F64,
+  max_moonlight: F64,
+  shortest: Length,
+  longest: Length,
+} where shortest <= longest
+
+// The sky's whole brightness, in millionths of a full moon's. It's an integer so that sums are
+// exact.
+pub type Glow = u32
+
+// One real minute. Its light is the most that there is at any time in it.
+pub data Minute {
+  reading: Int,  // what the clock shows, in minutes after noon
+  sun_height: F64,
+  moonlight: F64,
+  glow: Glow,
+}
+
+// A night's minutes from position `start` up to, but not including, `end`.
+pub data Window { start: Size, end: Size } where start < end
+
+fn Terms.allows(self, minute: Minute) -> Bool {
+  claim result == is_usable(self, minute)
+
+  minute.sun_height <= @max_sun_height
+    and minute.moonlight <= @max_moonlight
+    and @hours.covers(minute.reading)
+}
+
+fn total_glow(minutes: [Minute]) -> Int { minutes.sum(minute => Int(minute.glow)) }
+
+// Returns the longest window that meets the terms. Of several it's the darkest, and then the first.
+pub fn best_window(minutes: [Minute], terms: Terms) -> Window? {
+  claim is_best(result, minutes, terms)
+
+  var best: Window? = none, best_length = 0, best_glow = 0
+  var run_start = 0
+  for at, minute in minutes {
+    invariant 0 <= run_start <= at and every i in run_start..at { is_usable(terms, minutes[i]) }
+    invariant run_start == 0 or not is_usable(terms, minutes[run_start - 1])
+    invariant is_best_within(best, at, minutes, terms)
+    invariant if best is some(window) {
+      window.end <= at
+        and best_length == window.end - window.start
+        and best_glow == glow_between(window.start, window.end, minutes)
+    } else {
+      best_length == 0
+    }
+
+    if not terms.allows(minute) {
+      run_start = at + 1
+      continue
+    }
+
+    // Of the windows that end with this minute, only the longest can be the best.
+    end = at + 1
+    length = min(end - run_start, terms.longest)
+    if length < terms.shortest or length < best_length { continue }
+    glow = total_glow(minutes[end - length..end])
+    if length > best_length or glow < best_glow {
+      best = Window { start: end - length, end }
+      best_length = length
+      best_glow = glow
+    }
+  }
+
+  best
+}
+
+// The rest of this file states the rules for the claims, apart from the code that follows them.
+
+spec fn is_dark_enough(terms: Terms, minute: Minute) -> Bool {
+  minute.sun_height <= terms.max_sun_height and minute.moonlight <= terms.max_moonlight
+}
+
+spec fn is_at_work(hours: Hours, reading: Int) -> Bool {
+  shown = if reading < 720 { reading + 720 } else { reading - 720 }
+  0 <= reading < 1440
+    and if hours.start < hours.end {
+      hours.start <= shown < hours.end
+    } else {
+      shown >= hours.start or shown < hours.end
+    }
+}
+
+spec fn is_usable(terms: Terms, minute: Minute) -> Bool {
+  is_dark_enough(terms, minute) and is_at_work(terms.hours, minute.reading)
+}
+
+// A tour could run from `start` to `end`.
+spec fn is_suitable(start: Int, end: Int, minutes: [Minute], terms: Terms) -> Bool {
+  0 <= start < end <= minutes.size
+    and terms.shortest <= end - start <= terms.longest
+    and every i in start..end { is_usable(terms, minutes[i]) }
+}
+
+spec fn glow_between(start: Int, end: Int, minutes: [Minute]) -> Int {
+  if 0 <= start <= end <= minutes.size {
+    minutes[start..end].sum(minute => Int(minute.glow))
+  } else {
+    0
+  }
+}
+
+spec fn is_as_good(window: Window, start: Int, end: Int, minutes: [Minute]) -> Bool {
+  glow = glow_between(window.start, window.end, minutes)
+  other_glow = glow_between(start, end, minutes)
+  if window.end - window.start != end - start {
+    window.end - window.start > end - start
+  } else {
+    glow < other_glow or (glow == other_glow and window.start <= start)
+  }
+}
+
+// Among the first `count` minutes, the choice is suitable, and it's only none if nothing is. No
+// suitable window there is better.
+spec fn is_best_within(choice: Window?, count: Int, minutes: [Minute], terms: Terms) -> Bool {
+  (choice is none
+      or choice is some(window) and is_suitable(window.start, window.end, minutes, terms))
+    and every start in 0..count {
+      every end in 0..=count {
+        if is_suitable(start, end, minutes, terms) {
+          choice is some(window) and is_as_good(window, start, end, minutes)
+        }
+      }
+    }
+}
+
+pub spec fn is_best(choice: Window?, minutes: [Minute], terms: Terms) -> Bool {
+  is_best_within(choice, minutes.size, minutes, terms)
+}
