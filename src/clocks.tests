@@ -1,4 +1,5 @@
-fn day(text: Str) -> Date { Date.parse(text) else panic("not a date") }
+import ./samples { day }
+
 fn change(text: Str) -> Change { Change.read(text) else panic("not a change") }
 
 test "an ordinary night runs from local noon for 24 hours" {

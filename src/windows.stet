@@ -113,7 +113,7 @@ spec fn is_dark_enough(terms: Terms, minute: Minute) -> Bool {
   minute.sun_height <= terms.max_sun_height and minute.moonlight <= terms.max_moonlight
 }
 
-spec fn is_at_work(hours: Hours, reading: Int) -> Bool {
+pub spec fn is_at_work(hours: Hours, reading: Int) -> Bool {
   shown = if reading < 720 { reading + 720 } else { reading - 720 }
   0 <= reading < 1440
     and if hours.start < hours.end {

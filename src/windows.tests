@@ -1,4 +1,4 @@
-fn hours(text: Str) -> Hours { Hours.read(text) else panic("not hours") }
+import ./samples { hours }
 
 fn terms(working: Str = "12:00-12:00", shortest: Length = 2, longest: Length = 3) -> Terms {
   Terms { hours: hours(working), max_sun_height: -12.0, max_moonlight: 0.1, shortest, longest }
