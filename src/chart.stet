@@ -1,0 +1,26 @@
+// Puts the parts of the chart together as an SVG file.
+import markup
+import ./columns
+import ./layout { Layout }
+import ./season { Request }
+
+const style: Html = embed "style.html"
+const page_height = layout.bottom + 136
+
+pub fn draw(request: Request) -> Text {
+  nights = season.plan(request)
+  page = Layout(nights.size)
+  var night_columns = List<Html>()
+  for position, night in nights {
+    night_columns.push(columns.draw(page, position, night, request.clock))
+  }
+
+  width = page.page_width()
+  svg: Html = """
+    <svg xmlns="http://www.w3.org/2000/svg" width="{width}" height="{page_height}" viewBox="0 0 {width} {page_height}">
+    {style}<rect class="page" width="{width}" height="{page_height}"/>
+    {night_columns}</svg>
+
+    """
+  svg.xml()
+}

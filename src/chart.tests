@@ -1,0 +1,78 @@
+import ./samples { hours, inari }
+
+// Returns the source of each night's group.
+fn night_groups(svg: Str) -> List<Text> {
+  svg.lines().filter(line => line.starts_with(`<g class="night">`)).map(line => "{line}")
+}
+
+data Rectangle { x: F64, y: F64, width: F64, height: F64 }
+
+fn number(tag: Str, name: Str) -> F64 {
+  after = tag.cut_text(" {name}=\"").1 else panic("no such attribute")
+  after.cut('"').0.to_float() else panic("not a number")
+}
+
+fn rectangles(source: Str, class: Str) -> List<Rectangle> {
+  source.split('<').filter(tag => tag.starts_with("rect class=\"{class}\"")).map(tag => Rectangle {
+    x: number(tag, "x"),
+    y: number(tag, "y"),
+    width: number(tag, "width"),
+    height: number(tag, "height"),
+  })
+}
+
+// Returns the hours after noon at the top and bottom of each rectangle.
+fn hour_spans(source: Str, class: Str) -> List<(F64, F64)> {
+  rectangles(source, class)
+    .map(box => ((box.y - 136.0) / 30.0, (box.y + box.height - 136.0) / 30.0))
+}
+
+test "each night has one column, and a mark only if it has a window" {
+  var request = inari("2028-02-20", "2028-03-03")
+  request.place.latitude = each(90.0, 68.91, 0.0, -90.0)
+  nights = season.plan(request)
+  groups = night_groups(draw(request))
+  expect groups.size == 13
+
+  var edge = 72.0
+  for position, date in request.first.through(request.last) {
+    group = groups[position]
+    [column] = rectangles(group, "column") else panic("not one column")
+    expect group.contains(" {date}: ") and column.x == edge and column.width > 0.0
+    expect hour_spans(group, "column") == [(0.0, 24.0)]
+    edge += column.width
+
+    marks = rectangles(group, "window")
+    expect marks.size == if nights[position].window is none { 0 } else { 1 }
+    expect marks.all(mark => column.x < mark.x and mark.x + mark.width < edge)
+  }
+}
+
+fn small_hours_chart(date: Str) -> Text {
+  var request = inari(date, date)
+  request.terms.hours = hours("02:00-04:30")
+  request.terms.max_sun_height = -6.0
+  request.terms.max_moonlight = 1.0
+  request.terms.longest = 600
+  draw(request)
+}
+
+test "a mark is at the window's times on the clock" {
+  svg = small_hours_chart("2026-12-08")
+  expect hour_spans(svg, "window") == [(14.0, 16.5)]
+  expect hour_spans(svg, "change").is_empty()
+}
+
+test "a mark leaves out the hour that the clock skips" {
+  svg = small_hours_chart("2027-03-27")
+  expect hour_spans(svg, "window") == [(14.0, 15.0), (16.0, 16.5)]
+  expect hour_spans(svg, "change") == [(15.0, 16.0)]
+  expect svg.contains("tour from 02:00 UTC+02:00 to 04:30 UTC+03:00 (1 h 30 min)")
+}
+
+test "a mark goes twice through the hour that the clock repeats" {
+  svg = small_hours_chart("2026-10-24")
+  expect hour_spans(svg, "window") == [(14.0, 16.0), (15.0, 16.5)]
+  expect hour_spans(svg, "change") == [(15.0, 16.0)]
+  expect svg.contains("tour from 02:00 UTC+03:00 to 04:30 UTC+02:00 (3 h 30 min)")
+}

@@ -1,0 +1,85 @@
+// Draws each night's column, with the mark for its window and a tooltip that has the exact times.
+import markup
+import zone
+import ./clocks { WallClock, after_noon_text, day_minutes }
+import ./layout { Layout }
+import ./season { Night }
+import ./windows { Window }
+
+const max_mark_width = 10.0
+
+pub fn length_text(minutes: Int) -> Text {
+  match (minutes / 60, minutes % 60) {
+    (0, rest) => "{rest} min"
+    (hours, 0) => "{hours} h"
+    (hours, rest) => "{hours} h {rest} min"
+  }
+}
+
+// A part of a column, in minutes after noon.
+data Stretch { from: Int, to: Int }
+
+// A window is one stretch, unless the clock changes during it.
+fn stretches(readings: [Int]) -> List<Stretch> {
+  var found = List<Stretch>()
+  for reading in readings {
+    if edit found.last() is some(last) and last.to == reading {
+      last.to += 1
+    } else {
+      found.push(Stretch { from: reading, to: reading + 1 })
+    }
+  }
+
+  found
+}
+
+fn box(class: Str, x: F64, width: F64, stretch: Stretch) -> Html {
+  top = layout.y(stretch.from)
+  height = layout.y(stretch.to) - top
+  """
+    <rect class="{class}" x="{x}" y="{top}" width="{width}" height="{height}"/>
+    """
+}
+
+fn tour_text(night: Night, window: Window, clock: WallClock) -> Text {
+  timeline = night.timeline
+  var start = after_noon_text(timeline.readings[window.start])
+  var end = after_noon_text(timeline.readings[window.end - 1] + 1)
+  if not timeline.jumps().is_empty() {
+    // On such a night a time alone could mean either of two moments.
+    start += " UTC{clocks.offset_text(clock.offset_at(timeline.start + window.start))}"
+    end += " UTC{clocks.offset_text(clock.offset_at(timeline.start + window.end - 1))}"
+  }
+
+  "tour from {start} to {end} ({length_text(window.end - window.start)})"
+}
+
+fn tooltip(night: Night, clock: WallClock) -> Text {
+  tour = if night.window is some(window) { tour_text(night, window, clock) } else { "no tour" }
+  var text = "{zone.format("%a", night.date.start_of_day())} {night.date}: {tour}"
+  for jump in night.timeline.jumps() {
+    text += "; the clock goes from {after_noon_text(jump.from)} to {after_noon_text(jump.to)}"
+  }
+
+  text
+}
+
+pub fn draw(page: Layout, position: Int, night: Night, clock: WallClock) -> Html {
+  left = F64(page.column_left(position))
+  width = F64(page.column_width)
+  var parts: List<Html> = [box("column", left, width, Stretch { from: 0, to: day_minutes })]
+  for jump in night.timeline.jumps() {
+    // A clock can be set back to before noon, which is above the chart.
+    changed = Stretch { from: max(min(jump.from, jump.to), 0), to: max(jump.from, jump.to) }
+    parts.push(box("change", left, width, changed))
+  }
+
+  if night.window is some(window) {
+    mark_width = min((width * 0.6).round(), max_mark_width)
+    for stretch in stretches(night.timeline.readings[window.start..window.end]) {
+      parts.push(box("window", left + (width - mark_width) / 2.0, mark_width, stretch))
+    }
+  }
+
+  "<g class=\"night\"><title>{tooltip(night, clock)}</title>{parts}</g>\n"
+}

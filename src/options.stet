@@ -1,0 +1,69 @@
+// The command line, and the request that it stands for.
+import cli
+import time { Date }
+import ./clocks { Change, WallClock }
+import ./season { Request }
+import ./sky { Latitude, Longitude, Place }
+import ./windows { Hours, Terms }
+
+type Depth = F64 where 0.0 <= it <= 90.0, "has to be from 0 to 90"
+type Percent = F64 where 0.0 <= it <= 100.0, "has to be from 0 to 100"
+
+type TourLength = Duration
+  where it >= 1m and it.micros() % 60_000_000 == 0, "has to be whole minutes, like 90m or 2h30m"
+
+const default_longest = 3h
+const default_shortest = 1h
+
+// Draws a season's nights as an SVG chart of twilight and moonlight, and marks the best window for
+// an aurora tour on each.
+pub data Options {
+  latitude: Latitude,  // degrees north, or negative for south
+  longitude: Longitude,  // degrees east, or negative for west
+  first: Date,  // the evening of the first night, like 2026-09-01
+  last: Date,  // the evening of the last night
+  zone: Text,  // the clock: a name like Europe/Helsinki, or an offset from UTC like +02:00
+  changes: List<Change>,  // when the clock changes, and its new offset: 2026-10-25T04:00=+02:00
+  hours: Hours = Hours { start: 18 * 60, end: 2 * 60 },  // the working hours
+  sun_below: Depth = 12.0,  // how far below the horizon the sun has to be
+  moonlight: Percent = 10.0,  // the most moonlight, where 100 is the brightest full moon
+  longest: TourLength?,  // the length of a full tour, like 2h30m (3h by default)
+  // the shortest tour worth running (1h by default)
+  shortest: TourLength?,
+  out: cli.File?,  // where to save the chart, in place of printing it
+}
+  where first.day_number() <= last.day_number(), "--to is before --from",
+    (shortest else 0s) <= (longest else default_longest), "--shortest is longer than --longest"
+
+pub Options is cli.Cli {
+  latitude as "--lat DEGREES"
+  longitude as "--lon DEGREES"
+  first as "--from DATE"
+  last as "--to DATE"
+  zone as "--zone ZONE"
+  changes as "--change CHANGE"
+  hours as "--hours HH:MM-HH:MM"
+  sun_below as "--sun-below DEGREES"
+  moonlight as "--moonlight PERCENT"
+  longest as "--longest LENGTH"
+  shortest as "--shortest LENGTH"
+  out as "-o --out FILE"
+}
+
+pub fn Options.request(self) -> Request {
+  longest = @longest else default_longest
+  shortest = @shortest else min(default_shortest, longest)
+  Request {
+    place: Place { latitude: @latitude, longitude: @longitude },
+    clock: WallClock(@zone, @changes),
+    first: @first,
+    last: @last,
+    terms: Terms {
+      hours: @hours,
+      max_sun_height: -@sun_below,
+      max_moonlight: @moonlight / 100.0,
+      shortest: shortest / 1m,
+      longest: longest / 1m,
+    },
+  }
+}
