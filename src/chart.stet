@@ -3,6 +3,7 @@ import markup
 import ./columns
 import ./layout { Layout }
 import ./season { Request }
+import ./shading
 
 const style: Html = embed "style.html"
 const page_height = layout.bottom + 136
@@ -19,7 +20,7 @@ pub fn draw(request: Request) -> Text {
   svg: Html = """
     <svg xmlns="http://www.w3.org/2000/svg" width="{width}" height="{page_height}" viewBox="0 0 {width} {page_height}">
     {style}<rect class="page" width="{width}" height="{page_height}"/>
-    {night_columns}</svg>
+    {shading.draw(page, request.place, nights)}{night_columns}</svg>
 
     """
   svg.xml()

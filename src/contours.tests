@@ -1,3 +1,5 @@
+import ./samples { winding }
+
 fn square(side: Size, values: [F64]) -> Grid {
   positions = List.filled_by(side, at => 10.0 * F64(at))
   Grid { xs: positions, ys: positions, values }
@@ -11,22 +13,6 @@ test "a peak is outlined where the values pass the level" {
 
 test "a grid that's all above the level is outlined along its edge" {
   expect path_data(square(3, [1.0; 9]).outlines(0.0)) == "M0,0 20,0 20,20 0,20 0,0Z"
-}
-
-// Counts the outlines that go clockwise around a point, less those that go the other way.
-fn winding(outlines: [List<Point>], point: Point) -> Int {
-  var turns = 0
-  for outline in outlines {
-    for at, a in outline {
-      b = outline[(at + 1) % outline.size]
-      if (a.y > point.y) == (b.y > point.y) { continue }
-      if a.x + (point.y - a.y) / (b.y - a.y) * (b.x - a.x) > point.x {
-        turns += if b.y > a.y { 1 } else { -1 }
-      }
-    }
-  }
-
-  turns
 }
 
 test "the outlines hold just the nodes that are above the level" (is_high: [Bool; 25]) {

@@ -1,6 +1,7 @@
-// Requests that the tests of several modules share.
+// What the tests of several modules share.
 import time { Date }
 import ./clocks { WallClock }
+import ./contours { Point }
 import ./season { Request }
 import ./sky { Place }
 import ./windows { Hours, Terms }
@@ -22,4 +23,20 @@ pub fn inari(first: Str, last: Str) -> Request {
       longest: 180,
     },
   }
+}
+
+// Counts the outlines that go clockwise around a point, less those that go the other way.
+pub fn winding(outlines: [List<Point>], point: Point) -> Int {
+  var turns = 0
+  for outline in outlines {
+    for at, a in outline {
+      b = outline[(at + 1) % outline.size]
+      if (a.y > point.y) == (b.y > point.y) { continue }
+      if a.x + (point.y - a.y) / (b.y - a.y) * (b.x - a.x) > point.x {
+        turns += if b.y > a.y { 1 } else { -1 }
+      }
+    }
+  }
+
+  turns
 }

@@ -123,10 +123,13 @@ fn Moon.brightness(self, sun: Direction) -> F64 {
 // Returns the share of light that's left when it's this many magnitudes fainter.
 fn dimming(magnitudes: F64) -> F64 { F64(10.0).pow(-0.4 * magnitudes) }
 
-pub fn Place.sky_at(self, moment: Moment) -> Sky {
-  days = days_since_2000(moment)
+// `drift` moves the date by that many days and keeps the time of day. A fraction of a day gives the
+// sky between one night's and the next's, so that a chart's curves can run smoothly across dates.
+pub fn Place.sky_at(self, moment: Moment, drift: F64 = 0.0) -> Sky {
+  days = days_since_2000(moment) + drift
   t = centuries(days)
-  overhead = zenith(self, 280.46061837 + 360.98564736629 * days + 0.000387933 * t * t, t)
+  sidereal_angle = 280.46061837 + 360.98564736629 * days + 0.000387933 * t * t - 360.0 * drift
+  overhead = zenith(self, sidereal_angle, t)
   sun = sun_at(t)
   moon = moon_at(t)
 

@@ -67,3 +67,11 @@ test "every place and date has a sky in range" (place: Place, date: time.Date, s
   expect -90.0 <= sky.moon_height <= 90.0
   expect 0.0 <= sky.moonlight() <= 1.0
 }
+
+test "half a day's drift from two nights meets at the same sky" {
+  evening = utc("2026-12-15T19:00:00Z")
+  later = abisko.sky_at(evening, drift: 0.5)
+  earlier = abisko.sky_at(evening + 24h, drift: -0.5)
+  expect later.sun_height.is_near(earlier.sun_height, 1e-6)
+  expect later.moon_height.is_near(earlier.moon_height, 1e-6)
+}

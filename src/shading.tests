@@ -1,0 +1,65 @@
+import time { TimeOfDay }
+import tzdata
+import zone { LocalTime }
+import ./contours { Point }
+import ./samples { inari, winding }
+
+fn parse_point(text: Str) -> Point {
+  [x, y] = text.split(',').filter_map(part => part.to_float()) else panic("not a point")
+  Point { x, y }
+}
+
+fn drawn_outlines(svg: Str, class: Str) -> List<List<Point>> {
+  tag = svg.cut_text("<path class=\"{class}\"").1 else panic("no such band")
+  path = (tag.cut_text(" d=\"").1 else panic("no path")).cut('"').0
+  path.split('Z')
+    .filter(part => not part.is_empty())
+    .map(part => { part.trim_prefix("M").words().map(word => parse_point(word)) })
+}
+
+// This reads the bands back from the SVG, and finds each point's moment by the zone's own rules.
+test "the bands show the sky at each night's times on the clock" {
+  (first, last, latitude) = each(
+    ("2026-10-18", "2026-11-01", 68.91),
+    ("2027-03-20", "2027-04-03", 68.91),
+    ("2026-12-16", "2026-12-30", 89.0),
+    ("2026-12-16", "2026-12-30", -89.0),
+    ("2027-01-14", "2027-01-28", 0.0),
+  )
+  var request = inari(first, last)
+  request.place.latitude = latitude
+  nights = season.plan(request)
+  page = Layout { nights: nights.size, column_width: 6 }
+  svg = draw(page, request.place, nights).into_text()
+  rules = tzdata.load("Europe/Helsinki") else panic("no such zone")
+  suns = [("day", -0.833), ("civil", -6.0), ("nautical", -12.0), ("astronomical", -18.0)].map(
+    ((class, height)) => (height, drawn_outlines(svg, class))
+  )
+  moons =
+    [1, 5, 10, 25, 50].map(percent => (F64(percent) / 100.0, drawn_outlines(svg, "moon-{percent}")))
+
+  for position, night in nights {
+    noon = LocalTime { date: night.date, time: TimeOfDay { hour: 12, minute: 0, second: 0, ms: 0 } }
+    for reading in 7..1440 by 20 {
+      moment = match rules.to_moment(noon.plus(1m * reading) else panic("no such time")) {
+        :unique(only) => only
+        :ambiguous(earlier, _) => earlier
+        :skipped(_, _) => continue
+      }
+
+      seen = request.place.sky_at(moment)
+      point = Point { x: 75.0 + 6.0 * F64(position), y: 136.0 + F64(reading) / 2.0 }
+
+      // Within a hair of a band's edge, a point may be drawn on either side.
+      for (height, outlines) in suns {
+        if seen.sun_height.is_near(height, 0.05) { continue }
+        expect (winding(outlines, point) == 1) == (seen.sun_height > height)
+      }
+
+      for (level, outlines) in moons {
+        if seen.moonlight().is_near(level, 0.005) { continue }
+        expect (winding(outlines, point) == 1) == (seen.moonlight() > level)
+      }
+    }
+  }
+}
