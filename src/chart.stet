@@ -1,5 +1,6 @@
 // Puts the parts of the chart together as an SVG file.
 import markup
+import ./axes
 import ./columns
 import ./layout { Layout }
 import ./season { Request }
@@ -20,7 +21,9 @@ pub fn draw(request: Request) -> Text {
   svg: Html = """
     <svg xmlns="http://www.w3.org/2000/svg" width="{width}" height="{page_height}" viewBox="0 0 {width} {page_height}">
     {style}<rect class="page" width="{width}" height="{page_height}"/>
-    {shading.draw(page, request.place, nights)}{night_columns}</svg>
+    {shading.draw(page, request.place, nights)}
+    {axes.hours(page)}{axes.dates(page, nights)}{axes.working_hours(page, request.terms.hours)}
+    {night_columns}</svg>
 
     """
   svg.xml()

@@ -1,5 +1,12 @@
 <style>
 text { font-family: "Helvetica Neue", Helvetica, Arial, sans-serif; font-size: 12px; fill: #aab6cf }
+text.major { fill: #eef2fb; font-weight: bold }
+.end { text-anchor: end }
+.date { text-anchor: middle; font-size: 11px }
+.month { font-size: 14px; font-weight: bold; fill: #eef2fb }
+.grid { stroke: #fff; stroke-opacity: .1 }
+.grid.major { stroke-opacity: .28 }
+.working { stroke: #4df2a3; stroke-dasharray: 6 4 }
 .page { fill: #131a2b }
 .column { fill: #fff; fill-opacity: 0 }
 .night:hover .column { fill-opacity: .25 }

@@ -1,0 +1,32 @@
+import ./samples { inari }
+
+fn labels(drawn: Html, class: Str) -> List<Text> {
+  drawn.text()
+    .lines()
+    .filter(line => line.starts_with("<text class=\"{class}"))
+    .map(line => "{(line.cut('>').1 else panic("no text")).cut('<').0}")
+}
+
+test "the hours run from noon down to noon" {
+  drawn = hours(Layout(100))
+  expect labels(drawn, "end").size == 25
+  expect labels(drawn, "end major") == ["12:00", "18:00", "00:00", "06:00", "12:00"]
+  expect drawn.text().contains(`<text class="end major" x="62" y="500">00:00</text>`)
+}
+
+test "the working hours have a line at each end, unless they fill the day" {
+  expect working_hours(Layout(100), samples.hours("18:00-02:00")).text().lines()
+    == [`<path class="working" d="M72,316H1172"/>`, `<path class="working" d="M72,556H1172"/>`]
+  expect working_hours(Layout(100), samples.hours("12:00-12:00")).text() == ""
+}
+
+test "wide columns are all numbered, and narrow ones every few days" {
+  nights = season.plan(inari("2026-12-30", "2027-01-05"))
+  wide = dates(Layout(7), nights)
+  expect labels(wide, "month").join(",") == "December 2026,December 2026,January 2027,January 2027"
+  expect labels(wide, "date").join(" ") == "30 30 31 31 1 1 2 2 3 3 4 4 5 5"
+
+  narrow = dates(Layout { nights: 7, column_width: 4 }, nights)
+  expect labels(narrow, "month") == ["Jan 2027", "Jan 2027"]
+  expect labels(narrow, "date") == ["1", "1", "5", "5"]
+}
