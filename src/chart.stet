@@ -1,15 +1,16 @@
 // Puts the parts of the chart together as an SVG file.
 import markup
 import ./axes
+import ./captions
 import ./columns
 import ./layout { Layout }
 import ./season { Request }
 import ./shading
 
 const style: Html = embed "style.html"
-const page_height = layout.bottom + 136
+const page_height = layout.bottom + 160
 
-pub fn draw(request: Request) -> Text {
+pub fn draw(request: Request, title: Str) -> Text {
   nights = season.plan(request)
   page = Layout(nights.size)
   var night_columns = List<Html>()
@@ -20,10 +21,11 @@ pub fn draw(request: Request) -> Text {
   width = page.page_width()
   svg: Html = """
     <svg xmlns="http://www.w3.org/2000/svg" width="{width}" height="{page_height}" viewBox="0 0 {width} {page_height}">
+    <title>{title}</title>
     {style}<rect class="page" width="{width}" height="{page_height}"/>
     {shading.draw(page, request.place, nights)}
     {axes.hours(page)}{axes.dates(page, nights)}{axes.working_hours(page, request.terms.hours)}
-    {night_columns}</svg>
+    {night_columns}{captions.heading(title, request, nights)}{captions.legend(request.terms)}</svg>
 
     """
   svg.xml()

@@ -31,7 +31,7 @@ test "each night has one column, and a mark only if it has a window" {
   var request = inari("2028-02-20", "2028-03-03")
   request.place.latitude = each(90.0, 68.91, 0.0, -90.0)
   nights = season.plan(request)
-  groups = night_groups(draw(request))
+  groups = night_groups(draw(request, "Inari"))
   expect groups.size == 13
 
   var edge = 72.0
@@ -54,7 +54,7 @@ fn small_hours_chart(date: Str) -> Text {
   request.terms.max_sun_height = -6.0
   request.terms.max_moonlight = 1.0
   request.terms.longest = 600
-  draw(request)
+  draw(request, "Inari")
 }
 
 test "a mark is at the window's times on the clock" {

@@ -30,7 +30,8 @@ pub data Options {
   longest: TourLength?,  // the length of a full tour, like 2h30m (3h by default)
   // the shortest tour worth running (1h by default)
   shortest: TourLength?,
-  out: cli.File?,  // where to save the chart, in place of printing it
+  title: Text = "A Season of Dark Hours",  // the heading
+  out: cli.File?,                          // where to save the chart, in place of printing it
 }
   where first.day_number() <= last.day_number(), "--to is before --from",
     (shortest else 0s) <= (longest else default_longest), "--shortest is longer than --longest"
@@ -47,6 +48,7 @@ pub Options is cli.Cli {
   moonlight as "--moonlight PERCENT"
   longest as "--longest LENGTH"
   shortest as "--shortest LENGTH"
+  title as "--title TEXT"
   out as "-o --out FILE"
 }
 

@@ -1,6 +1,8 @@
 <style>
 text { font-family: "Helvetica Neue", Helvetica, Arial, sans-serif; font-size: 12px; fill: #aab6cf }
 text.major { fill: #eef2fb; font-weight: bold }
+.title { font-size: 26px; font-weight: bold; fill: #fff }
+.facts { font-size: 13px }
 .end { text-anchor: end }
 .date { text-anchor: middle; font-size: 11px }
 .month { font-size: 14px; font-weight: bold; fill: #eef2fb }

@@ -22,8 +22,9 @@ END
 
 inari="--lat 68.91 --lon 27.03 --zone Europe/Helsinki"
 
-"$PROGRAM" $inari --from 2026-08-20 --to 2027-04-20 -o winter.svg
+"$PROGRAM" $inari --from 2026-08-20 --to 2027-04-20 --title 'Åke & <Sons>' -o winter.svg
 check winter.svg 2026-08-20 2027-04-20 some
+grep -qF '>Åke &amp; &lt;Sons&gt;<' winter.svg
 
 "$PROGRAM" $inari --from 2027-05-01 --to 2027-07-31 > summer.svg
 check summer.svg 2027-05-01 2027-07-31 none

@@ -1,0 +1,95 @@
+// The heading above the chart, and the legend and the terms below it.
+import markup
+import ./axes { label }
+import ./columns { length_text }
+import ./layout
+import ./season { Night, Request }
+import ./shading { SunBand }
+import ./sky { Place }
+import ./windows { Terms }
+
+fn place_text(place: Place) -> Text {
+  "{place.latitude.abs().round_to(4)}°{if place.latitude < 0.0 { "S" } else { "N" }} "
+    + "{place.longitude.abs().round_to(4)}°{if place.longitude < 0.0 { "W" } else { "E" }}"
+}
+
+pub fn heading(title: Str, request: Request, nights: [Night]) -> Html {
+  marked = nights.count(night => night.window is not none)
+  facts = "{place_text(request.place)} · {request.first} to {request.last} · clock: "
+    + "{request.clock.name} · a tour fits on {marked} of {nights.size.with_noun("night", "nights")}"
+  left = F64(layout.left)
+  "{label("title", left, 38.0, title)}{label("facts", left, 61.0, facts)}"
+}
+
+fn terms_text(terms: Terms) -> Text {
+  length = if terms.shortest == terms.longest {
+    length_text(terms.longest)
+  } else {
+    "{length_text(terms.shortest)} to {length_text(terms.longest)}"
+  }
+
+  hours = if terms.hours.start == terms.hours.end { "at any hour" } else { "within {terms.hours}" }
+  "A tour lasts {length}, {hours}, with the sun at least {terms.max_sun_height.abs()}° below the "
+    + "horizon and moonlight at most {(terms.max_moonlight * 100.0).round_to(4)}%. "
+    + "A column is the night that begins on its date."
+}
+
+const heading_y = layout.bottom + 72
+const swatch_y = layout.bottom + 80
+const swatch_height = 14
+const caption_y = layout.bottom + 109
+
+fn swatch(x: Int, width: Int, color: Str, opacity: F64 = 1.0) -> Html {
+  """
+    <rect x="{x}" y="{swatch_y}" width="{width}" height="{swatch_height}" fill="{color}" fill-opacity="{opacity}"/>
+
+    """
+}
+
+fn caption(x: Int, text: Str) -> Html { label("caption", F64(x), F64(caption_y), text) }
+fn group_heading(x: Int, text: Str) -> Html { label("major", F64(x), F64(heading_y), text) }
+
+fn sun_legend(left: Int) -> Html {
+  width = 84
+  shades =
+    SunBand.all.reversed().map(band => (band.color, band.label)) + [(shading.night_color, "Night")]
+  var parts: List<Html> = [group_heading(left, "Daylight and twilight")]
+  for at, (color, name) in shades {
+    parts.push(swatch(left + at * width, width, color))
+    parts.push(caption(left + at * width, name))
+  }
+
+  "{parts}"
+}
+
+// The swatches are stacked as the bands are, so that they come out in the same colors.
+fn moon_legend(left: Int) -> Html {
+  width = 56
+  right = left + width * shading.moon_levels.size
+  var parts: List<Html> = [
+    group_heading(left, "Moonlight (the brightest full moon is 100%)"),
+    swatch(left, right - left, shading.night_color),
+  ]
+  for at, percent in shading.moon_levels {
+    x = left + at * width
+    parts.push(swatch(x, right - x, shading.moon_color, shading.moon_opacity))
+    parts.push(caption(x, "{percent}%+"))
+  }
+
+  "{parts}"
+}
+
+fn marks_legend(left: Int) -> Html {
+  """
+    {group_heading(left, "Tours")}<path class="window" d="M{left},{swatch_y}h4v14h-4zm7,0h4v14h-4zm7,0h4v14h-4z"/>
+    {caption(left, "Best window")}<path class="working" d="M{left + 104},{swatch_y + 7}h76"/>
+    {caption(left + 104, "Working hours")}<path class="change" d="M{left + 216},{swatch_y}h6v14h-6z"/>
+    {caption(left + 216, "Clock change")}
+    """
+}
+
+pub fn legend(terms: Terms) -> Html {
+  left = layout.left
+  rule = label("facts", F64(left), F64(caption_y + 28), terms_text(terms))
+  "{sun_legend(left)}{moon_legend(left + 460)}{marks_legend(left + 780)}{rule}"
+}

@@ -1,0 +1,21 @@
+import ./samples { hours, inari }
+
+test "the heading gives the place, the dates, the clock and the count of tours" {
+  request = inari("2026-12-08", "2026-12-08")
+  expect heading("Inari", request, season.plan(request))
+    .text()
+    .contains(
+      "68.91°N 27.03°E · 2026-12-08 to 2026-12-08 · clock: Europe/Helsinki · a tour fits on 1 of 1 night<"
+    )
+  expect place_text(Place { latitude: -45.9, longitude: -170.5 }) == "45.9°S 170.5°W"
+}
+
+test "the terms are spelled out" {
+  var terms = inari("2026-12-08", "2026-12-08").terms
+  expect terms_text(terms).starts_with(
+    "A tour lasts 1 h to 3 h, within 18:00-02:00, with the sun at least 12° below the horizon and moonlight at most 10%."
+  )
+  terms.shortest = 180
+  terms.hours = hours("00:00-24:00")
+  expect terms_text(terms).starts_with("A tour lasts 3 h, at any hour,")
+}
