@@ -4,6 +4,7 @@ import ./axes
 import ./captions
 import ./columns
 import ./layout { Layout }
+import ./phases
 import ./season { Request }
 import ./shading
 
@@ -25,7 +26,7 @@ pub fn draw(request: Request, title: Str) -> Text {
     {style}<rect class="page" width="{width}" height="{page_height}"/>
     {shading.draw(page, request.place, nights)}
     {axes.hours(page)}{axes.dates(page, nights)}{axes.working_hours(page, request.terms.hours)}
-    {night_columns}{captions.heading(title, request, nights)}{captions.legend(request.terms)}</svg>
+    {phases.draw(page, request.place, nights)}{night_columns}{captions.heading(title, request, nights)}{captions.legend(request.terms)}</svg>
 
     """
   svg.xml()

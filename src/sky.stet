@@ -152,3 +152,12 @@ pub fn Sky.moonlight(self) -> F64 {
   air_mass = 1.0 / (rise + 0.025 * (-11.0 * rise).exp())
   @moon_brightness * dimming(0.2 * (air_mass - 1.0))
 }
+
+pub type Phase = new_moon | first_quarter | full_moon | last_quarter
+
+// Returns the phase that the moon has reached most recently.
+pub fn latest_phase(moment: Moment) -> Phase {
+  t = centuries(days_since_2000(moment))
+  quarters = ((moon_at(t).direction.longitude - sun_at(t).longitude) / 90.0).floor()
+  Phase.all[(quarters.to_int() else panic("a longitude is always a number")).floor_mod(4)]
+}

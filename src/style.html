@@ -9,6 +9,8 @@ text.major { fill: #eef2fb; font-weight: bold }
 .grid { stroke: #fff; stroke-opacity: .1 }
 .grid.major { stroke-opacity: .28 }
 .working { stroke: #4df2a3; stroke-dasharray: 6 4 }
+.disk { fill: #070b1a; stroke: #ffe9a8; stroke-width: .8 }
+.lit { fill: #ffe9a8 }
 .page { fill: #131a2b }
 .column { fill: #fff; fill-opacity: 0 }
 .night:hover .column { fill-opacity: .25 }
