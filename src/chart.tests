@@ -1,3 +1,4 @@
+import ./clocks { Change, WallClock }
 import ./samples { hours, inari }
 
 // Returns the source of each night's group.
@@ -75,4 +76,21 @@ test "a mark goes twice through the hour that the clock repeats" {
   expect hour_spans(svg, "window") == [(14.0, 16.0), (15.0, 16.5)]
   expect hour_spans(svg, "change") == [(15.0, 16.0)]
   expect svg.contains("tour from 02:00 UTC+03:00 to 04:30 UTC+02:00 (3 h 30 min)")
+}
+
+// A jump of more than a day leaves a night with no minutes at all.
+test "however the clock jumps, each night has a column and its marks stay inside it" {
+  (before, after) = each(("-23:59", "+23:59"), ("+23:59", "-23:59"), ("+02:00", "+01:00"))
+  at = each("00:00", "11:30", "12:00", "12:30", "24:00")
+  change = Change.read("2026-12-08T{at}={after}") else panic("not a change")
+  var request = inari("2026-12-07", "2026-12-10")
+  request.place.latitude = 90.0
+  request.clock = WallClock(before, [change])
+  request.terms.hours = hours("12:00-12:00")
+  request.terms.longest = 9999
+
+  svg = draw(request, "The pole")
+  expect night_groups(svg).size == 4
+  spans = hour_spans(svg, "window") + hour_spans(svg, "change")
+  expect not spans.is_empty() and spans.all(((from, to)) => 0.0 <= from < to <= 24.0)
 }
