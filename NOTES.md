@@ -11,3 +11,18 @@
 4. A night is left unmarked if it has no such window, and only then.
 5. The marked window is the best of its night.
 6. The shading and the marks are at the times when they really happen.
+
+## Other rules
+- A night has the date of its evening, and begins when the clock first reaches noon.
+- A window starts and ends on a whole minute, and never crosses noon, even if the working hours do.
+- Working hours that start and end at the same time are the whole day.
+- The sun and moon count as 0.05° higher than calculated, so a window keeps just clear of its limits.
+- "Darkest" adds up moonlight and twilight over the window. Where both are negligible, the lowest sun wins.
+- A tour's length is real time. A mark leaves out an hour that the clock skips.
+- An hour that the clock repeats is working time on both passes, if it's within the working hours. Its shading shows the first pass.
+- If a clock is set back across noon, the repeated minutes before that noon get no tour.
+- A date that a zone skips still has its column.
+- The middle of a column is exactly its night, and the bands blend into the next night toward its edges.
+- Moonlight isn't shaded over daylight or civil twilight.
+- If `--longest` is under an hour, `--shortest` defaults to the same length.
+- The odd seconds in old local mean times are dropped.
