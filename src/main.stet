@@ -4,6 +4,11 @@ import io
 import ./chart
 import ./options { Options }
 
+// A chart is only drawn for the request that the command line stands for.
+claim before chart.draw(drawn, _) {
+  any cli.read<Options>(_, _, _, _, _) returned typed { identical(drawn, typed.request()) }
+}
+
 fn main() -> u8 {
   given = cli.read<Options>("dark-hours") catch e { return cli.report(e) }
   request = given.request() catch e { return cli.report(cli.invalid("dark-hours", e.message)) }

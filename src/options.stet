@@ -53,6 +53,34 @@ pub Options is cli.Cli {
 }
 
 pub fn Options.request(self) -> Request {
+  // Only a clock that makes no sense is refused.
+  claim succeeds == (WallClock(@zone, @changes) returns _)
+
+  // The place, the dates and the clock are the guide's.
+  claim if succeeds {
+    result.place.latitude == @latitude
+      and result.place.longitude == @longitude
+      and result.first == @first
+      and result.last == @last
+      and identical(result.clock, WallClock(@zone, @changes))
+  }
+
+  // So are the limits, neither looser nor stricter. The percentage is only off by rounding.
+  claim if succeeds {
+    result.terms.hours == @hours
+      and -result.terms.max_sun_height == @sun_below
+      and (result.terms.max_moonlight * 100.0 - @moonlight).abs() <= 1e-12
+  }
+
+  claim if succeeds {
+    result.terms.longest * 60_000_000 == (@longest else 3h).micros()
+      and if @shortest is some(given) {
+        result.terms.shortest * 60_000_000 == given.micros()
+      } else {
+        result.terms.shortest == min(60, result.terms.longest)
+      }
+  }
+
   longest = @longest else default_longest
   shortest = @shortest else min(default_shortest, longest)
   Request {
