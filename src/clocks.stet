@@ -110,8 +110,15 @@ fn WallClock.after_noon(self, day: Int, minute: Int) -> Int {
 
 // Returns the first minute at which the clock has reached noon on the day with this number.
 fn WallClock.first_noon(self, day: Int) -> Int {
+  claim is_first_noon(result, self, day)
+
   var minute = day * day_minutes + noon - day_minutes
-  while @after_noon(day, minute) < 0 { minute += 1 }
+  while @after_noon(day, minute) < 0 {
+    invariant every earlier in day * 1440 - 720..minute { shown_at(self, day, earlier) < 0 }
+
+    minute += 1
+  }
+
   minute
 }
 
@@ -123,6 +130,13 @@ pub data Timeline {
 }
 
 pub fn WallClock.night_of(self, date: Date) -> Timeline {
+  // A night runs from its date's noon to the next date's, and has the clock's time for each minute.
+  claim is_first_noon(result.start, self, date.day_number())
+  claim is_first_noon(result.start + result.readings.size, self, date.day_number() + 1)
+  claim every at, reading in result.readings {
+    reading == shown_at(self, date.day_number(), result.start + at)
+  }
+
   day = date.day_number()
   start = @first_noon(day)
   var readings = List<Int>()
@@ -147,4 +161,19 @@ pub fn Timeline.jumps(self) -> List<Jump> {
 
   if expected != day_minutes { jumps.push(Jump { from: expected, to: day_minutes }) }
   jumps
+}
+
+// The rest of this file states the rules for the claims, apart from the code that follows them.
+
+// The zone's time at a real minute, in minutes after noon on the day with this number.
+pub spec fn shown_at(clock: WallClock, day: Int, minute: Int) -> Int {
+  ahead = clock.rules.offset_at(Moment.from_seconds(minute * 60)).seconds
+  (minute * 60 + ahead).floor_div(60) - day * 1440 - 720
+}
+
+// No zone is a whole day from UTC, so the clock can't have reached noon before the range here.
+pub spec fn is_first_noon(minute: Int, clock: WallClock, day: Int) -> Bool {
+  minute >= day * 1440 - 720
+    and shown_at(clock, day, minute) >= 0
+    and every earlier in day * 1440 - 720..minute { shown_at(clock, day, earlier) < 0 }
 }

@@ -42,6 +42,7 @@ test "clocks that make no sense are refused" {
   expect WallClock(each("Lapland", "", "+2", "02:00", "+24:00", "+02:60")) fails :unknown_zone
   expect WallClock("Europe/Helsinki", [spring]) fails :zone_has_changes
   expect WallClock("+02:00", [spring, change("2027-03-28T03:30=+02:00")]) fails :changes_overlap
+  expect WallClock("+02:00", [spring, change("2027-03-28T04:00=+02:00")]) fails :changes_overlap
   expect WallClock("+04:00", [spring, spring]) fails :changes_overlap
 }
 
@@ -64,5 +65,38 @@ test "each minute is in one night, however the clock is changed" (
     expect night.start == end
     expect night.readings.all(reading => reading < 1440)
     end += night.readings.size
+  }
+}
+
+test "a change by hand happens at the minute that's given, from the old offset to the new" (
+  before: Offset,
+  after: Offset,
+  minutes: Minutes,
+) {
+  clock =
+    WallClock(offset_text(before), [Change { date: day("1970-01-01"), minutes, offset: after }])
+  changes_at = minutes - before
+  expect [-9999, -1, 0, 9999].map(later => clock.offset_at(changes_at + later))
+    == [before, before, after, after]
+}
+
+test "noon is at the right moment in zones that aren't whole hours from UTC" {
+  (name, date, utc) = each(
+    ("+05:45", "2026-12-21", "06:15"),
+    ("Asia/Kathmandu", "2026-12-21", "06:15"),
+    ("-03:30", "2026-12-21", "15:30"),
+    ("America/St_Johns", "2026-12-21", "15:30"),
+    ("Europe/Helsinki", "1900-12-21", "10:21"),  // Its mean time was 1:39:49 ahead.
+  )
+  expect time.format(moment(WallClock(name).night_of(day(date)).start)) == "{date}T{utc}:00.000Z"
+}
+
+test "every time from 00:00 to 24:00 is read, and no other" {
+  var expected = 0
+  for digits in 0..10_000 {
+    text = digits.zero_pad(4)
+    is_time = digits % 100 < 60 and digits <= 2400
+    expect parse_clock_time("{text[..2]}:{text[2..]}") == if is_time { expected } else { none }
+    if is_time { expected += 1 }
   }
 }

@@ -71,5 +71,11 @@ pub fn plan(request: Request) -> List<Night> {
   claim every at, night in result { night.date.day_number() == request.first.day_number() + at }
   claim every night in result { night == plan_night(request, night.date) }
 
+  // No minute is lost between two nights, or belongs to both.
+  claim every at in 1..result.size {
+    result[at].timeline.start
+      == result[at - 1].timeline.start + result[at - 1].timeline.readings.size
+  }
+
   request.first.through(request.last).map(date => plan_night(request, date))
 }
