@@ -15,6 +15,8 @@ pub data Night { date: Date, timeline: Timeline, window: Window? }
 const height_margin = 0.05
 
 fn cautious_sky(place: Place, minute: Int) -> Sky {
+  claim identical(result, raised_sky(place, minute))
+
   seen = place.sky_at(clocks.moment(minute))
   Sky {
     ..seen,
@@ -27,6 +29,8 @@ fn cautious_sky(place: Place, minute: Int) -> Sky {
 // degrees down, and halves with each degree after that. Where the moon and twilight are both
 // negligible, the last term prefers the lower sun, which is the middle of the night.
 fn glow(sun_height: F64, moonlight: F64) -> Glow {
+  claim is_glow_of(result, sun_height, moonlight)
+
   twilight = (min(sun_height, 0.0) + 10.0).exp2()
   millionths = 1e6 * (twilight + moonlight) + 20.0 * (sun_height + 90.0)
   u32(millionths.round().to_int() else panic("the sky's light is always a number"))
@@ -35,9 +39,14 @@ fn glow(sun_height: F64, moonlight: F64) -> Glow {
 fn observe(place: Place, timeline: Timeline) -> List<Minute> {
   claim result.size == timeline.readings.size
   claim every at, minute in result { minute.reading == timeline.readings[at] }
+  claim every at, minute in result { has_light_of(minute, place, timeline.start + at) }
 
   var minutes = List<Minute>(), before = cautious_sky(place, timeline.start)
   for at, reading in timeline.readings {
+    invariant identical(before, raised_sky(place, timeline.start + at))
+    invariant minutes.size == at
+    invariant every i, minute in minutes { has_light_of(minute, place, timeline.start + i) }
+
     after = cautious_sky(place, timeline.start + at + 1)
     sun_height = max(before.sun_height, after.sun_height)
     moonlight = max(before.moonlight(), after.moonlight())
@@ -60,6 +69,14 @@ fn plan_night(request: Request, date: Date) -> Night {
     }
   }
 
+  // Nor is the sun too high on any minute of the tour, from its start to its very end.
+  claim if result.window is some(window) {
+    every at in window.start..window.end {
+      is_sun_below(request.terms.max_sun_height, request.place, result.timeline.start + at)
+    }
+  }
+
+  proof margin_is_safe(request.terms.max_sun_height)
   timeline = request.clock.night_of(date)
   window = windows.best_window(observe(request.place, timeline), request.terms)
   Night { date, timeline, window }
@@ -78,4 +95,40 @@ pub fn plan(request: Request) -> List<Night> {
   }
 
   request.first.through(request.last).map(date => plan_night(request, date))
+}
+
+// The rest of this file states the rules for the claims, apart from the code that follows them.
+
+spec fn sky_on(place: Place, minute: Int) -> Sky { place.sky_at(Moment.from_seconds(minute * 60)) }
+
+// The margin is the one that NOTES.md promises, whatever `height_margin` is.
+spec fn raised_sky(place: Place, minute: Int) -> Sky {
+  seen = sky_on(place, minute)
+  Sky { ..seen, sun_height: seen.sun_height + 0.05, moon_height: seen.moon_height + 0.05 }
+}
+
+// Twilight and moonlight both count, in full moons. season.tests checks what that does to a tour.
+spec fn is_glow_of(ranked: Glow, sun_height: F64, moonlight: F64) -> Bool {
+  full_moons = (min(sun_height, 0.0) + 10.0).exp2() + moonlight
+  (1e6 * full_moons + 20.0 * (sun_height + 90.0)).round().to_int() == Int(ranked)
+}
+
+// A minute has the light of the sky at its start or its end, whichever is brighter.
+spec fn has_light_of(observed: Minute, place: Place, minute: Int) -> Bool {
+  start = raised_sky(place, minute)
+  end = raised_sky(place, minute + 1)
+  identical(observed.sun_height, max(start.sun_height, end.sun_height))
+    and identical(observed.moonlight, max(start.moonlight(), end.moonlight()))
+    and is_glow_of(observed.glow, observed.sun_height, observed.moonlight)
+}
+
+spec fn is_sun_below(limit: F64, place: Place, minute: Int) -> Bool {
+  sky_on(place, minute).sun_height <= limit and sky_on(place, minute + 1).sun_height <= limit
+}
+
+// Rounding can't make a raised height lower than the real one.
+proof fn margin_is_safe(limit: F64) {
+  claim every height: F64 {
+    if height + 0.05 <= limit { height <= limit }
+  }
 }
