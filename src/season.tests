@@ -1,4 +1,6 @@
+import time { TimeOfDay }
 import tzdata
+import zone as zones { LocalTime }
 import ./samples { day, hours, inari }
 import ./windows { Hours }
 
@@ -60,46 +62,139 @@ table Zone  | id: Str {
   greenland | "America/Nuuk"
 }
 
-// This looks between the minutes that the program works out, and asks the zone for the time. Half
-// of its nights are those of a clock change.
-test "at every instant of a window it's dark enough and the guide is at work" (
+// One night's request, in small whole numbers that can be generated.
+data Outing {
   latitude: Degrees,
   half_longitude: Degrees,
   zone: Zone,
   days: u16,
-  is_at_change: Bool,
+  is_at_change: Bool,  // Half of the nights are those of a clock change.
   working: Hours,
   depth: Depth,
   percent: Percent,
-) {
-  rules = tzdata.load(zone.id) else panic("no such zone")
-  var around = day("2026-01-01").start_of_day() + 24h * Int(days)
-  if is_at_change { around = rules.next_change(around) else panic("no change") }
+}
+
+fn rules_of(name: Str) -> zones.Zone { tzdata.load(name) else panic("no such zone") }
+
+fn Outing.request(self, shortest: Int, longest: Int) -> Request {
+  rules = rules_of(@zone.id)
+  var around = day("2026-01-01").start_of_day() + 24h * Int(@days)
+  if @is_at_change { around = rules.next_change(around) else panic("no change") }
   date = rules.to_local(around - 12h).date
-  place = Place { latitude: F64(latitude), longitude: F64(2 * half_longitude) }
+  place = Place { latitude: F64(@latitude), longitude: F64(2 * @half_longitude) }
   terms = Terms {
-    hours: working,
-    max_sun_height: -F64(depth),
-    max_moonlight: F64(percent) / 100.0,
-    shortest: 1,
-    longest: 2000,
+    hours: @working,
+    max_sun_height: -F64(@depth),
+    max_moonlight: F64(@percent) / 100.0,
+    shortest,
+    longest,
   }
 
-  night = plan(Request { place, clock: WallClock(zone.id), first: date, last: date, terms })[0]
+  Request { place, clock: WallClock(@zone.id), first: date, last: date, terms }
+}
+
+fn is_off_duty(working: Hours, rules: zones.Zone, instant: Moment) -> Bool {
+  shown = rules.to_local(instant).time.ms_since_midnight() / 60_000
+  if working.start < working.end {
+    shown < working.start or shown >= working.end
+  } else {
+    working.end <= shown < working.start
+  }
+}
+
+// This looks between the minutes that the program works out, and asks the zone for the time.
+test "at every instant of a window it's dark enough and the guide is at work" (outing: Outing) {
+  request = outing.request(1, 2000)
+  terms = request.terms
+  rules = rules_of(outing.zone.id)
+  night = plan(request)[0]
   window = night.window else return
 
   for second in window.start * 60..window.end * 60 by 37 {
     instant = clocks.moment(night.timeline.start) + 1s * second
-    seen = place.sky_at(instant)
+    seen = request.place.sky_at(instant)
     expect seen.sun_height <= terms.max_sun_height and seen.moonlight() <= terms.max_moonlight
+    expect not is_off_duty(terms.hours, rules, instant)
+  }
+}
 
-    shown = rules.to_local(instant).time.ms_since_midnight() / 60_000
-    is_off_duty = if working.start < working.end {
-      shown < working.start or shown >= working.end
-    } else {
-      working.end <= shown < working.start
+// What follows is a slow, plain model of the rules in NOTES.md. It asks the sky and the zone, and
+// shares nothing with the planning.
+
+data Tour { start: Moment, minutes: Int, light: F64 }
+
+// Returns the light, in full moons, of the minute from `start`, or none if no tour may run then.
+fn light_if_usable(request: Request, rules: zones.Zone, start: Moment) -> F64? {
+  if is_off_duty(request.terms.hours, rules, start) { return none }
+  var sun = -90.0, moon = 0.0
+  for instant in [start, start + 1m] {
+    var seen = request.place.sky_at(instant)
+    seen.moon_height += 0.05
+    sun = max(sun, seen.sun_height + 0.05)
+    moon = max(moon, seen.moonlight())
+  }
+
+  if sun > request.terms.max_sun_height or moon > request.terms.max_moonlight { return none }
+  moon + F64(0.5).pow(-10.0 - sun) + (90.0 + sun) / 50_000.0
+}
+
+// Returns the longest tour that could start at each minute of a night.
+fn possible_tours(request: Request, date: Date) -> List<Tour> {
+  rules = rules_of(request.clock.name)
+  noon = LocalTime { date, time: TimeOfDay { hour: 12, minute: 0, second: 0, ms: 0 } }
+  next_noon = noon.plus(24h) else panic("no next day")
+  (:unique(first), :unique(last)) = (rules.to_moment(noon), rules.to_moment(next_noon))
+    else panic("these zones don't change at noon")
+  lights =
+    List.filled_by((last - first) / 1m, at => light_if_usable(request, rules, first + 1m * at))
+
+  var tours = List<Tour>()
+  for at in 0..lights.size {
+    var tour = Tour { start: first + 1m * at, minutes: 0, light: 0.0 }
+    for light in lights[at..].first_items(request.terms.longest) {
+      tour.light += light else break
+      tour.minutes += 1
     }
 
-    expect not is_off_duty
+    if tour.minutes >= request.terms.shortest { tours.push(tour) }
   }
+
+  tours
+}
+
+fn expect_best_tour(request: Request, night: Night) {
+  tours = possible_tours(request, night.date)
+  expect (night.window is none) == tours.is_empty()
+  window = night.window else return
+
+  start = Moment.epoch() + 1m * (night.timeline.start + window.start)
+  chosen = tours.first_where(tour => tour.start == start) else panic("no tour can start then")
+  expect window.end - window.start == chosen.minutes
+  expect tours.all(tour => tour.minutes <= chosen.minutes)
+
+  // The program rounds each minute's light to a millionth.
+  rounding = 1e-6 * F64(chosen.minutes)
+  expect tours.all(tour => tour.minutes < chosen.minutes or tour.light >= chosen.light - rounding)
+}
+
+test "anywhere, a night has the best window that the sky allows" (
+  outing: Outing,
+  least: u8,
+  more: u8,
+) {
+  shortest = Int(least) + 1
+  request = outing.request(shortest, shortest + Int(more))
+  expect_best_tour(request, plan(request)[0])
+}
+
+// Generated nights are seldom the close calls, which these months at the season's ends are full of.
+test "in Lapland, each night has the best window that the sky allows" {
+  (first, last) = each(("2026-08-24", "2026-09-24"), ("2027-03-16", "2027-04-16"))
+  var request = inari(first, last)
+  request.terms.max_moonlight = each(0.0, 0.1, 1.0)
+  nights = plan(request)
+  for night in nights { expect_best_tour(request, night) }
+
+  lengths = nights.map(night => night.window.map(window => window.end - window.start) else 0)
+  expect lengths.has(0) and lengths.has(180) and lengths.any(length => 0 < length < 180)
 }
