@@ -1,5 +1,7 @@
 // These tests run the real main on a simulated machine.
+import time
 import server/scenarios { CommandResult, read_file, run_command }
+import ./sky { Place, Sky }
 
 fn with_tool(scene: fn()) { scenarios.run(main, autostart: false, scene) }
 
@@ -38,6 +40,36 @@ test "--moonlight is a percentage" with scenarios {
     full_moon = "{inari} --from 2026-12-23 --to 2026-12-23"
     expect run_command("{full_moon} --moonlight 20").stdout.contains("12-23: no tour")
     expect run_command("{full_moon} --moonlight 100").stdout.contains("12-23: tour from")
+  })
+}
+
+// Returns the sky over Inari at the start and the end of the winter tour that the command prints.
+fn skies_of_tour(date: Str, arguments: Str) -> List<Sky> {
+  chart = run_command("{inari} --from {date} --to {date} {arguments}").stdout
+  times = chart.cut_text("{date}: tour from ").1 else panic("no tour")
+  [start, "to", end, ..] = times.words().list() else panic("no times")
+  [start, end].map(shown => {
+    moment = time.parse("{date}T{shown}:00+02:00") else panic("not a time")
+    Place { latitude: 68.91, longitude: 27.03 }.sky_at(
+      if shown < "12:00" { moment + 24h } else { moment }
+    )
+  })
+}
+
+// In these two, the slack is a minute's change and the margin.
+test "under a rising moon, a tour runs until the moonlight that was typed" with scenarios {
+  (option, limit) = each(("--moonlight 2.5", 0.025), ("", 0.1), ("--moonlight 20", 0.2))
+  with_tool(() => {
+    at_end = skies_of_tour("2026-12-27", "--hours 17:00-06:00 --longest 13h {option}")[1]
+    expect limit - 0.005 < at_end.moonlight() <= limit
+  })
+}
+
+test "at dusk, a tour starts once the sun is as low as was typed" with scenarios {
+  (option, limit) = each(("--sun-below 6.5", -6.5), ("", -12.0), ("--sun-below 18", -18.0))
+  with_tool(() => {
+    at_start = skies_of_tour("2026-12-08", "--hours 12:00-20:00 --longest 8h {option}")[0]
+    expect limit - 0.15 < at_start.sun_height <= limit
   })
 }
 

@@ -30,6 +30,48 @@ test "the midwinter full moon never sets, and spoils the night unless it's allow
   expect first_tour(request) is not none
 }
 
+// Returns an hour's tour on one night at Inari, under any moon once the sun has set.
+fn any_light(date: Str, working: Str) -> Request {
+  terms = Terms {
+    hours: hours(working),
+    max_sun_height: 0.0,
+    max_moonlight: 1.0,
+    shortest: 60,
+    longest: 60,
+  }
+
+  Request { ..inari(date, date), terms }
+}
+
+// On both nights the moon is up, and the sun is more than 30 degrees down and lowest at midnight.
+test "in full night, the window keeps to the hour when the moon is lowest" {
+  expect first_tour(any_light("2026-12-18", "20:00-04:00")) == "03:00 03:59"  // It's sinking.
+  expect first_tour(any_light("2026-12-27", "20:00-04:00")) == "20:00 20:59"  // It's climbing.
+}
+
+// The moon is lowest at sunset, and the sun at midnight.
+test "under a climbing moon, the window waits for the twilight to fade, and no longer" {
+  request = any_light("2026-10-28", "14:00-00:00")
+  night = plan(request)[0]
+  window = night.window else panic("no window")
+  at_start = request.place.sky_at(clocks.moment(night.timeline.start + window.start))
+  expect -18.0 < at_start.sun_height < -12.0
+}
+
+test "a higher sun or more moonlight always ranks as brighter" {
+  for depth in 1..=90 {
+    for percent in 0..100 {
+      (sun, moon) = (-F64(depth), F64(percent) / 100.0)
+      expect glow(sun + 0.1, moon) > glow(sun, moon)
+      expect glow(sun, moon + 0.0001) > glow(sun, moon)
+    }
+  }
+}
+
+test "a half moon ranks between nautical twilight and the end of twilight" {
+  expect glow(-12.0, 0.0) > glow(-60.0, 0.08) > glow(-18.0, 0.0)
+}
+
 test "a window's length is real time when the clock changes" {
   (date, length) = each(("2026-10-24", 300), ("2027-03-27", 180))
   var request = inari(date, date)
