@@ -148,7 +148,7 @@ pub fn Place.sky_at(self, moment: Moment, drift: F64 = 0.0) -> Sky {
 // of clear air takes 0.2 magnitudes.
 pub fn Sky.moonlight(self) -> F64 {
   if @moon_height <= rising_height { return 0.0 }
-  rise = sin(@moon_height - rising_height)
+  rise = sin(min(@moon_height - rising_height, 90.0))  // Past 90, the sine would fall again.
   air_mass = 1.0 / (rise + 0.025 * (-11.0 * rise).exp())
   @moon_brightness * dimming(0.2 * (air_mass - 1.0))
 }

@@ -61,6 +61,16 @@ test "moonlight starts at moonrise and grows as the moon climbs" {
   expect sky.moonlight().is_near(1.0, 0.001)
 }
 
+// The planning counts on this, since it raises the moon a little to be on the safe side.
+test "a higher moon never gives less light, even overhead" {
+  var sky = Sky { sun_height: -30.0, moon_height: -1.0, moon_brightness: 1.0 }
+  while sky.moon_height < 90.1 {
+    before = sky.moonlight()
+    sky.moon_height += 0.05
+    expect sky.moonlight() >= before
+  }
+}
+
 test "every place and date has a sky in range" (place: Place, date: time.Date, second: u16) {
   sky = place.sky_at(date.start_of_day() + 1s * Int(second))
   expect -90.0 <= sky.sun_height <= 90.0
