@@ -1,4 +1,5 @@
 import time
+import ./orbits
 
 const abisko = Place { latitude: 68.35, longitude: 18.82 }
 
@@ -29,6 +30,32 @@ test "the moon covers the sun at total eclipses" {
   expect sky.sun_height.is_near(height, 0.1)
   expect sky.moon_height.is_near(sky.sun_height, 0.06)
   expect sky.moon_brightness < 0.001
+}
+
+// Each step is to another season, phase, time of day and place.
+test "all this century, the sky agrees with one that's worked out another way" {
+  for step in 0..5000 {
+    moment = utc("2000-01-01T00:00:00Z") + 10_517m * step
+    place = Place { latitude: F64(step * 7 % 181 - 90), longitude: F64(step * 11 % 361 - 180) }
+    sky = place.sky_at(moment)
+    other = orbits.sighting(place.latitude, place.longitude, moment)
+    expect sky.sun_height.is_near(other.sun_height, 0.02)
+    expect sky.moon_height.is_near(other.moon_height, 0.05)
+
+    // This is Allen's phase law and the inverse square law, in magnitudes.
+    phase = 180.0 - other.elongation
+    fainter = 2.6 * (phase / 100.0)
+      + 0.4 * (phase / 100.0).powi(4)
+      + 5.0 * (other.moon_distance_km / 356_000.0).log10()
+    expect (-2.5 * sky.moon_brightness.log10()).is_near(fainter, 0.02)
+  }
+}
+
+test "each thickness of air takes a fifth of a magnitude from the moon" {
+  (above_rising, air_mass) =
+    each((1e-6, 40.0), (5.0, 10.34), (10.0, 5.64), (30.0, 2.0), (90.0, 1.0))
+  sky = Sky { sun_height: -30.0, moon_height: above_rising - 0.833, moon_brightness: 0.5 }
+  expect (-2.5 * (sky.moonlight() / 0.5).log10()).is_near((air_mass - 1.0) / 5.0, 0.002)
 }
 
 test "the moon is brightest when it's full, and far dimmer at the quarter" {
