@@ -12,6 +12,14 @@ const style: Html = embed "style.html"
 const page_height = layout.bottom + 160
 
 pub fn draw(request: Request, title: Str) -> Text {
+  // Each night of the plan is drawn once, in its own place.
+  claim columns.draw.calls.size == request.last.day_number() - request.first.day_number() + 1
+  claim before columns.draw(on_page, place, drawn, _) {
+    place == columns.draw.calls.size
+      and season.plan(request).get(place) == drawn
+      and on_page == Layout(season.plan(request).size)
+  }
+
   nights = season.plan(request)
   page = Layout(nights.size)
   var night_columns = List<Html>()

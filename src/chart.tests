@@ -78,6 +78,15 @@ test "a mark goes twice through the hour that the clock repeats" {
   expect svg.contains("tour from 02:00 UTC+03:00 to 04:30 UTC+02:00 (3 h 30 min)")
 }
 
+test "a mark follows a change of a single minute" {
+  (offset, resumes) = each(("+01:59", 899), ("+02:01", 901))
+  var request = inari("2026-12-08", "2026-12-08")
+  request.clock =
+    WallClock("+02:00", [Change.read("2026-12-09T03:00={offset}") else panic("not a change")])
+  request.terms.hours = hours("02:00-04:30")
+  expect hour_spans(draw(request, "Inari"), "window") == [(14.0, 15.0), (F64(resumes) / 60.0, 16.5)]
+}
+
 // A jump of more than a day leaves a night with no minutes at all.
 test "however the clock jumps, each night has a column and its marks stay inside it" {
   (before, after) = each(("-23:59", "+23:59"), ("+23:59", "-23:59"), ("+02:00", "+01:00"))

@@ -21,6 +21,15 @@ data Stretch { from: Int, to: Int }
 
 // A window is one stretch, unless the clock changes during it.
 fn stretches(readings: [Int]) -> List<Stretch> {
+  // The marks cover every minute of the tour, and no other.
+  claim every reading in readings {
+    any stretch in result { stretch.from <= reading < stretch.to }
+  }
+
+  claim every stretch in result {
+    stretch.from < stretch.to and every shown in stretch.from..stretch.to { readings.has(shown) }
+  }
+
   var found = List<Stretch>()
   for reading in readings {
     if edit found.last() is some(last) and last.to == reading {
@@ -65,6 +74,15 @@ fn tooltip(night: Night, clock: WallClock) -> Text {
 }
 
 pub fn draw(page: Layout, position: Int, night: Night, clock: WallClock) -> Html {
+  // A mark is only drawn over the times of the night's window, so a night without one has none.
+  claim before box(class, _, _, marked) {
+    if class == "window" {
+      night.window is some(tour) and every shown in marked.from..marked.to {
+        night.timeline.readings[tour.start..tour.end].has(shown)
+      }
+    }
+  }
+
   left = F64(page.column_left(position))
   width = F64(page.column_width)
   var parts: List<Html> = [box("column", left, width, Stretch { from: 0, to: day_minutes })]

@@ -15,6 +15,14 @@ pub data Layout { nights: Size, column_width: Size }
 pub fn Layout.new(nights: Size) -> Layout {
   require nights > 0
 
+  // Each night's column is wide enough to see, begins where the last ended, and is on the page.
+  claim result.nights == nights and result.column_width >= 4
+  claim every night in 0..nights {
+    result.column_left(night + 1) == result.column_left(night) + result.column_width
+      and 0 <= result.column_left(night)
+      and result.column_left(night + 1) <= result.page_width()
+  }
+
   Layout { nights, column_width: max(min_width.ceil_div(nights), min_column_width) }
 }
 
