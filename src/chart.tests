@@ -1,5 +1,6 @@
 import ./clocks { Change, WallClock }
-import ./samples { hours, inari }
+import ./contours { Point }
+import ./samples { attribute, hours, inari, outlines_of, winding }
 
 // Returns the source of each night's group.
 fn night_groups(svg: Str) -> List<Text> {
@@ -9,8 +10,7 @@ fn night_groups(svg: Str) -> List<Text> {
 data Rectangle { x: F64, y: F64, width: F64, height: F64 }
 
 fn number(tag: Str, name: Str) -> F64 {
-  after = tag.cut_text(" {name}=\"").1 else panic("no such attribute")
-  after.cut('"').0.to_float() else panic("not a number")
+  attribute(tag, name)?.to_float() else panic("no such number")
 }
 
 fn rectangles(source: Str, class: Str) -> List<Rectangle> {
@@ -102,4 +102,85 @@ test "however the clock jumps, each night has a column and its marks stay inside
   expect night_groups(svg).size == 4
   spans = hour_spans(svg, "window") + hour_spans(svg, "change")
   expect not spans.is_empty() and spans.all(((from, to)) => 0.0 <= from < to <= 24.0)
+}
+
+data Band { color: Text, opacity: F64, outlines: List<List<Point>> }
+
+// What a reader sees at a point: the last solid color, and the see-through layers on top of it.
+data Shade { color: Text, layers: Int }
+
+fn shade_at(bands: [Band], point: Point) -> Shade {
+  var shade = Shade { color: shading.night_color, layers: 0 }
+  for band in bands {
+    if band.opacity == 0.0 or winding(band.outlines, point) == 0 { continue }
+    if band.opacity == 1.0 {
+      shade = Shade { color: band.color, layers: 0 }
+    } else {
+      shade.layers += 1
+    }
+  }
+
+  shade
+}
+
+// Returns the color of the swatch that comes just before a caption.
+fn legend_color(svg: Str, caption: Str) -> Text {
+  lines = svg.lines()
+  at = lines.find_where(line => line.ends_with(">{caption}</text>")) else panic("no such caption")
+  attribute(lines[at - 1], "fill") else panic("no swatch")
+}
+
+test "the finished chart shows the legend's shade for the sky at each time" {
+  request = inari("2027-01-13", "2027-01-29")
+  svg = draw(request, "Inari")
+  bands = svg.split('<').filter(tag => tag.starts_with("path")).filter_map(tag => Band {
+    color: try attribute(tag, "fill"),
+    opacity: attribute(tag, "fill-opacity")?.to_float() else 1.0,
+    outlines: outlines_of(tag),
+  })
+
+  colors =
+    ["Night", "Astronomical", "Nautical", "Civil", "Day"].map(name => legend_color(svg, name))
+  heights = [-18.0, -12.0, -6.0, -0.833]
+  levels = [0.01, 0.05, 0.1, 0.25, 0.5]
+
+  var colors_seen = Set<Text>(), layers_seen = Set<Int>()
+  for position, column in rectangles(svg, "column") {
+    noon = request.first.start_of_day() + 24h * position + 10h
+    for reading in 7..1440 by 60 {
+      sky = request.place.sky_at(noon + 1m * reading)
+
+      // Within a hair of a band's edge, a point may be drawn on either side.
+      if heights.any(height => sky.sun_height.is_near(height, 0.05)) { continue }
+      if levels.any(level => sky.moonlight().is_near(level, 0.005)) { continue }
+
+      shade = shade_at(bands, Point {
+        x: column.x + column.width / 2.0,
+        y: column.y + F64(reading) / 2.0,
+      })
+
+      expect shade.color == colors[heights.count(height => sky.sun_height > height)]
+      expect shade.layers
+        == if sky.sun_height > -6.0 { 0 } else { levels.count(level => sky.moonlight() > level) }
+      colors_seen.add(shade.color)
+      layers_seen.add(shade.layers)
+    }
+  }
+
+  expect colors_seen.size == 5 and layers_seen.size == 6
+}
+
+test "a night's date and phase are over its own column, and the working hours are ruled" {
+  svg = draw(inari("2024-04-06", "2024-04-10"), "Inari")
+  middles = rectangles(svg, "column").map(column => column.x + column.width / 2.0)
+  labels = svg.split('<').filter(tag => tag.starts_with(`text class="date"`))
+  expect labels.size == 10
+  for position, middle in middles {
+    expect labels.filter(tag => tag.ends_with(">{position + 6}")).map(tag => number(tag, "x"))
+      == [middle, middle]
+  }
+
+  new_moon = svg.cut_text("<title>new moon</title>").1 else panic("no new moon")
+  expect number(new_moon, "cx") == middles[2]
+  expect [316, 556].all(y => svg.contains("<path class=\"working\" d=\"M72,{y}H1172\"/>"))
 }

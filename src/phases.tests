@@ -13,3 +13,9 @@ test "the first quarter is lit on the right in the north, and on the left in the
   (latitude, half) = each((68.0, right_half), (-45.0, left_half))
   expect draw(Layout(1), Place { latitude, longitude: 27.0 }, nights).text().contains(half)
 }
+
+test "the last quarter is lit on the other side" {
+  nights = season.plan(inari("2024-04-01", "2024-04-01"))
+  (latitude, half) = each((68.0, left_half), (-45.0, right_half))
+  expect draw(Layout(1), Place { latitude, longitude: 27.0 }, nights).text().contains(half)
+}

@@ -25,6 +25,21 @@ pub fn inari(first: Str, last: Str) -> Request {
   }
 }
 
+pub fn attribute(tag: Str, name: Str) -> Text? { "{(try tag.cut_text(" {name}=\"").1).cut('"').0}" }
+
+fn parse_point(text: Str) -> Point {
+  [x, y] = text.split(',').filter_map(part => part.to_float()) else panic("not a point")
+  Point { x, y }
+}
+
+// Reads the outlines of a band from its tag.
+pub fn outlines_of(tag: Str) -> List<List<Point>> {
+  path = attribute(tag, "d") else panic("no path")
+  path.split('Z')
+    .filter(part => not part.is_empty())
+    .map(part => { part.trim_prefix("M").words().map(word => parse_point(word)) })
+}
+
 // Counts the outlines that go clockwise around a point, less those that go the other way.
 pub fn winding(outlines: [List<Point>], point: Point) -> Int {
   var turns = 0

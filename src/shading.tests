@@ -2,19 +2,10 @@ import time { TimeOfDay }
 import tzdata
 import zone { LocalTime }
 import ./contours { Point }
-import ./samples { inari, winding }
-
-fn parse_point(text: Str) -> Point {
-  [x, y] = text.split(',').filter_map(part => part.to_float()) else panic("not a point")
-  Point { x, y }
-}
+import ./samples { inari, outlines_of, winding }
 
 fn drawn_outlines(svg: Str, class: Str) -> List<List<Point>> {
-  tag = svg.cut_text("<path class=\"{class}\"").1 else panic("no such band")
-  path = (tag.cut_text(" d=\"").1 else panic("no path")).cut('"').0
-  path.split('Z')
-    .filter(part => not part.is_empty())
-    .map(part => { part.trim_prefix("M").words().map(word => parse_point(word)) })
+  outlines_of(svg.cut_text("<path class=\"{class}\"").1 else panic("no such band"))
 }
 
 // This reads the bands back from the SVG, and finds each point's moment by the zone's own rules.
@@ -60,6 +51,18 @@ test "the bands show the sky at each night's times on the clock" {
         if seen.moonlight().is_near(level, 0.005) { continue }
         expect (winding(outlines, point) == 1) == (seen.moonlight() > level)
       }
+    }
+  }
+}
+
+test "a column's edge has the same sky as its neighbor's, so that the bands curve" {
+  request = inari("2026-09-20", "2026-09-21")
+  grids = sample(Layout { nights: 2, column_width: 6 }, request.place, season.plan(request))
+  for grid in [grids.sun_height, grids.moonlight] {
+    expect grid.xs == [72.0, 75.0, 78.0, 78.0, 81.0, 84.0]
+    rows = grid.ys.size
+    for row in 0..rows {
+      expect grid.values[2 * rows + row].is_near(grid.values[3 * rows + row], 1e-6)
     }
   }
 }

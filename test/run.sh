@@ -11,12 +11,24 @@ from xml.etree import ElementTree
 
 path, first, last, marked = sys.argv[1:]
 first, last = date.fromisoformat(first), date.fromisoformat(last)
-nights = ElementTree.parse(path).findall(".//*[@class='night']")
+page = ElementTree.parse(path).getroot()
+nights = page.findall(".//*[@class='night']")
 dates = [night[0].text[4:14] for night in nights]
 assert dates == [str(first + timedelta(n)) for n in range((last - first).days + 1)], dates
 marks = [night.find("*[@class='window']") is not None for night in nights]
 assert marks == ["no tour" not in night[0].text for night in nights]
 assert any(marks) == (marked == "some")
+
+# However narrow the columns are, they're side by side on the page, and their marks can be seen.
+def span(box):
+    return float(box.get("x")), float(box.get("x")) + float(box.get("width"))
+
+columns = [span(night.find("*[@class='column']")) for night in nights]
+assert all(a[1] == b[0] for a, b in zip(columns, columns[1:]))
+assert 0 <= columns[0][0] and columns[-1][1] <= float(page.get("viewBox").split()[2])
+for night, (left, right) in zip(nights, columns):
+    for start, end in map(span, night.findall("*[@class='window']")):
+        assert left < start and start + 2 <= end < right
 END
 }
 
