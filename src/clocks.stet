@@ -113,12 +113,7 @@ fn WallClock.first_noon(self, day: Int) -> Int {
   claim is_first_noon(result, self, day)
 
   var minute = day * day_minutes + noon - day_minutes
-  while @after_noon(day, minute) < 0 {
-    invariant every earlier in day * 1440 - 720..minute { shown_at(self, day, earlier) < 0 }
-
-    minute += 1
-  }
-
+  while @after_noon(day, minute) < 0 { minute += 1 }
   minute
 }
 

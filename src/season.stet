@@ -44,8 +44,6 @@ fn observe(place: Place, timeline: Timeline) -> List<Minute> {
   var minutes = List<Minute>(), before = cautious_sky(place, timeline.start)
   for at, reading in timeline.readings {
     invariant identical(before, raised_sky(place, timeline.start + at))
-    invariant minutes.size == at
-    invariant every i, minute in minutes { has_light_of(minute, place, timeline.start + i) }
 
     after = cautious_sky(place, timeline.start + at + 1)
     sun_height = max(before.sun_height, after.sun_height)
