@@ -1,23 +1,23 @@
 # Notes
 
 ## Open questions
-- **What makes a window the best?** The spec doesn't say. Here it's the longest one, up to the length of a full tour. Among those it's the darkest, and among equals the earliest. So a long tour under a thin moon beats a short one under none.
-- **Does the required darkness include the moon?** Here it does. The sun and the moonlight each have a limit, and `--moonlight 100` lifts the moon's.
+None.
 
 ## Rules that must always hold
 1. Every night from my first date to my last has exactly one column, in order, even when the sun never rises or never sets.
 2. No part of a suggested window is brighter than I asked for, from twilight or from the moon.
 3. No part of a suggested window is outside my working hours, as my clock shows them, even on a night when it changes.
 4. A night is left unmarked if it has no such window, and only then.
-5. The marked window is the best of its night.
+5. The marked window is the best of its night: the longest, up to a full tour, then the darkest, then the earliest.
 6. The shading and the marks are at the times when they really happen.
 
 ## Other rules
 - A night has the date of its evening, and begins when the clock first reaches noon.
 - A window starts and ends on a whole minute, and never crosses noon, even if the working hours do.
 - Working hours that start and end at the same time are the whole day.
-- The sun and moon count as 0.05° higher than calculated, so a window keeps just clear of its limits.
-- "Darkest" adds up moonlight and twilight over the window. Where both are negligible, the lowest sun wins.
+- The sun and moon count as 0.05° higher than calculated, so a window keeps just clear of its limits, and a night that would only fit a tour without that margin is unmarked.
+- The sun and the moonlight each have a limit, and `--moonlight 100` lifts the moon's.
+- "Darkest" adds up moonlight and twilight over the window. Twilight equals a full moon with the sun 10° down, and halves with each degree lower. Each degree of the sun's height also adds 1/50,000 of a full moon, so where both are negligible, the lowest sun wins.
 - A tour's length is real time. A mark leaves out an hour that the clock skips.
 - An hour that the clock repeats is working time on both passes, if it's within the working hours. Its shading shows the first pass.
 - If a clock is set back across noon, the repeated minutes before that noon get no tour.
