@@ -30,3 +30,8 @@ test "wide columns are all numbered, and narrow ones every few days" {
   expect labels(narrow, "month") == ["Jan 2027", "Jan 2027"]
   expect labels(narrow, "date") == ["1", "1", "5", "5"]
 }
+
+test "working hours that end at noon are ruled off at the bottom" {
+  expect working_hours(Layout(100), samples.hours("04:00-12:00")).text().lines()
+    == [`<path class="working" d="M72,616H1172"/>`, `<path class="working" d="M72,856H1172"/>`]
+}
