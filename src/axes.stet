@@ -46,6 +46,11 @@ pub fn hours(page: Layout) -> Html {
 }
 
 pub fn working_hours(page: Layout, working: Hours) -> Html {
+  // A line has working time on just one side of it. There's none above or below the chart.
+  claim before level_line(_, _, ruled) {
+    windows.is_at_work(working, ruled - 1) != windows.is_at_work(working, ruled)
+  }
+
   if working.start == working.end { return "" }
   lines = [working.start, working.end].map(
     minutes => level_line("working", page, (minutes + day_minutes / 2) % day_minutes)
