@@ -52,10 +52,11 @@ pub fn working_hours(page: Layout, working: Hours) -> Html {
   }
 
   if working.start == working.end { return "" }
-  lines = [working.start, working.end].map(
-    minutes => level_line("working", page, (minutes + day_minutes / 2) % day_minutes)
-  )
-  "{lines}"
+
+  // Noon is at both ends of a column. Work starts at the top one, and ends at the bottom one.
+  start = (working.start + day_minutes / 2) % day_minutes
+  end = (working.end + day_minutes / 2 - 1) % day_minutes + 1
+  "{level_line("working", page, start)}{level_line("working", page, end)}"
 }
 
 // Returns as much of a month's name as fits in `room` pixels.
