@@ -1,8 +1,10 @@
 import time { TimeOfDay }
 import tzdata
 import zone { LocalTime }
+import ./clocks { WallClock }
 import ./contours { Point }
 import ./samples { inari, outlines_of, winding }
+import ./season { Request }
 
 fn drawn_outlines(svg: Str, class: Str) -> List<List<Point>> {
   outlines_of(svg.cut_text("<path class=\"{class}\"").1 else panic("no such band"))
@@ -65,4 +67,18 @@ test "a column's edge has the same sky as its neighbor's, so that the bands curv
       expect grid.values[2 * rows + row].is_near(grid.values[3 * rows + row], 1e-6)
     }
   }
+}
+
+// At 03:00 this clock goes back to 01:00, and the sun rises during the second pass.
+test "the last minutes before the clock goes back aren't shaded with the sky of hours later" {
+  request = Request {
+    ..inari("2026-10-24", "2026-10-24"),
+    place: Place { latitude: -72.0, longitude: 2.5 },
+    clock: WallClock("Antarctica/Troll"),
+  }
+
+  svg = draw(Layout { nights: 1, column_width: 6 }, request.place, season.plan(request)).into_text()
+  (before_three, after_three) = (Point { x: 75.0, y: 585.5 }, Point { x: 75.0, y: 586.5 })
+  expect winding(drawn_outlines(svg, "day"), before_three) == 0
+  expect winding(drawn_outlines(svg, "day"), after_three) == 1
 }
