@@ -1,13 +1,39 @@
 import time { TimeOfDay }
 import tzdata
 import zone { LocalTime }
-import ./clocks { WallClock }
+import ./clocks { Change, Offset, WallClock }
 import ./contours { Point }
 import ./samples { inari, outlines_of, winding }
 import ./season { Request }
+import ./sky { Sky }
 
 fn drawn_outlines(svg: Str, class: Str) -> List<List<Point>> {
   outlines_of(svg.cut_text("<path class=\"{class}\"").1 else panic("no such band"))
+}
+
+// Each band's level, and its outlines.
+data Bands { suns: List<(F64, List<List<Point>>)>, moons: List<(F64, List<List<Point>>)> }
+
+fn read_bands(svg: Str) -> Bands {
+  suns = [("day", -0.833), ("civil", -6.0), ("nautical", -12.0), ("astronomical", -18.0)].map(
+    ((class, height)) => (height, drawn_outlines(svg, class))
+  )
+  moons =
+    [1, 5, 10, 25, 50].map(percent => (F64(percent) / 100.0, drawn_outlines(svg, "moon-{percent}")))
+  Bands { suns, moons }
+}
+
+fn Bands.expect_sky(self, point: Point, seen: Sky) {
+  // Within a hair of a band's edge, a point may be drawn on either side.
+  for (height, outlines) in @suns {
+    if seen.sun_height.is_near(height, 0.05) { continue }
+    expect (winding(outlines, point) == 1) == (seen.sun_height > height)
+  }
+
+  for (level, outlines) in @moons {
+    if seen.moonlight().is_near(level, 0.005) { continue }
+    expect (winding(outlines, point) == 1) == (seen.moonlight() > level)
+  }
 }
 
 // This reads the bands back from the SVG, and finds each point's moment by the zone's own rules.
@@ -25,11 +51,7 @@ test "the bands show the sky at each night's times on the clock" {
   page = Layout { nights: nights.size, column_width: 6 }
   svg = draw(page, request.place, nights).into_text()
   rules = tzdata.load("Europe/Helsinki") else panic("no such zone")
-  suns = [("day", -0.833), ("civil", -6.0), ("nautical", -12.0), ("astronomical", -18.0)].map(
-    ((class, height)) => (height, drawn_outlines(svg, class))
-  )
-  moons =
-    [1, 5, 10, 25, 50].map(percent => (F64(percent) / 100.0, drawn_outlines(svg, "moon-{percent}")))
+  bands = read_bands(svg)
 
   for position, night in nights {
     noon = LocalTime { date: night.date, time: TimeOfDay { hour: 12, minute: 0, second: 0, ms: 0 } }
@@ -42,17 +64,7 @@ test "the bands show the sky at each night's times on the clock" {
 
       seen = request.place.sky_at(moment)
       point = Point { x: 75.0 + 6.0 * F64(position), y: 136.0 + F64(reading) / 2.0 }
-
-      // Within a hair of a band's edge, a point may be drawn on either side.
-      for (height, outlines) in suns {
-        if seen.sun_height.is_near(height, 0.05) { continue }
-        expect (winding(outlines, point) == 1) == (seen.sun_height > height)
-      }
-
-      for (level, outlines) in moons {
-        if seen.moonlight().is_near(level, 0.005) { continue }
-        expect (winding(outlines, point) == 1) == (seen.moonlight() > level)
-      }
+      bands.expect_sky(point, seen)
     }
   }
 }
@@ -81,4 +93,31 @@ test "the last minutes before the clock goes back aren't shaded with the sky of 
   (before_three, after_three) = (Point { x: 75.0, y: 585.5 }, Point { x: 75.0, y: 586.5 })
   expect winding(drawn_outlines(svg, "day"), before_three) == 0
   expect winding(drawn_outlines(svg, "day"), after_three) == 1
+}
+
+type Minutes = Int where 0 <= it <= 1440
+
+test "however the clock jumps, each minute is shaded with the sky of its first pass" (
+  before: Offset,
+  after: Offset,
+  minutes: Minutes,
+) {
+  var request = inari("2026-10-23", "2026-10-24")
+  request.clock =
+    WallClock(clocks.offset_text(before), [Change { date: request.last, minutes, offset: after }])
+  nights = season.plan(request)
+  svg = draw(Layout { nights: 2, column_width: 6 }, request.place, nights).into_text()
+  bands = read_bands(svg)
+
+  for position, night in nights {
+    var latest = -1
+    for at, reading in night.timeline.readings {
+      if reading <= latest { continue }
+      latest = reading
+      bands.expect_sky(
+        Point { x: 75.0 + 6.0 * F64(position), y: 136.25 + F64(reading) / 2.0 },
+        request.place.sky_at(clocks.moment(night.timeline.start + at) + 30s),
+      )
+    }
+  }
 }
