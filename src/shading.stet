@@ -1,6 +1,6 @@
 // Draws the curved bands of daylight, twilight and moonlight.
 import markup
-import ./clocks { day_minutes }
+import ./clocks { Timeline, day_minutes }
 import ./contours { Grid }
 import ./layout { Layout }
 import ./season { Night }
@@ -25,16 +25,42 @@ pub const moon_opacity = 0.19
 const row_minutes = 5
 const max_slice_pixels = 4
 
+// `reading` is in minutes after noon.
+data Row { reading: Int, is_before_jump: Bool = false }
+
+// The sky is blended from row to row, so each end of a clock's jump has a row on either side of it.
+fn rows_for(nights: [Night]) -> List<Row> {
+  var jump_ends = Set<Int>(), rows = List<Row>()
+  for night in nights {
+    for jump in night.timeline.jumps() { jump_ends.extend([jump.from, jump.to]) }
+  }
+
+  for reading in 0..=day_minutes {
+    if jump_ends.has(reading) { rows.push(Row { reading, is_before_jump: true }) }
+    if jump_ends.has(reading) or reading % row_minutes == 0 { rows.push(Row { reading }) }
+  }
+
+  rows
+}
+
+fn Row.minute_in(self, timeline: Timeline) -> Int {
+  reached = timeline.minute_reaching(@reading)
+  if not @is_before_jump { return reached }
+
+  // A clock that's set back comes right up to this reading, long before it shows it.
+  min(timeline.minute_reaching(@reading - 1) + 1, reached)
+}
+
 data Grids { sun_height: Grid, moonlight: Grid }
 
 // Each column is sampled from edge to edge, and its middle is exactly its own night. Its edges
 // match its neighbors', except that a clock change leaves a sharp step.
 fn sample(page: Layout, place: Place, nights: [Night]) -> Grids {
-  rows = List.filled_by(day_minutes / row_minutes + 1, row => row * row_minutes)
+  rows = rows_for(nights)
   slices = 2 * page.column_width.ceil_div(2 * max_slice_pixels)
   var xs = List<F64>(), sun_heights = List<F64>(), moonlights = List<F64>()
   for position, night in nights {
-    moments = rows.map(reading => clocks.moment(night.timeline.minute_reaching(reading)))
+    moments = rows.map(row => clocks.moment(row.minute_in(night.timeline)))
     for slice in 0..=slices {
       drift = F64(slice) / F64(slices) - 0.5
       xs.push(page.x(F64(position) + drift))
@@ -46,7 +72,7 @@ fn sample(page: Layout, place: Place, nights: [Night]) -> Grids {
     }
   }
 
-  ys = rows.map(reading => layout.y(reading))
+  ys = rows.map(row => layout.y(row.reading))
   Grids {
     sun_height: Grid { xs, ys, values: sun_heights },
     moonlight: Grid { xs, ys, values: moonlights },
