@@ -100,3 +100,8 @@ test "every time from 00:00 to 24:00 is read, and no other" {
     if is_time { expected += 1 }
   }
 }
+
+test "a change at a time that another repeats is refused" {
+  changes = [change("2026-10-25T04:00=+02:00"), change("2026-10-25T03:30=+03:00")]
+  expect WallClock("+03:00", changes) fails :changes_overlap
+}
