@@ -105,3 +105,40 @@ test "a change at a time that another repeats is refused" {
   changes = [change("2026-10-25T04:00=+02:00"), change("2026-10-25T03:30=+03:00")]
   expect WallClock("+03:00", changes) fails :changes_overlap
 }
+
+// There are few times and offsets, so that changes often meet.
+type Tick = Int where 0 <= it <= 12
+type Lead = Int where -2 <= it <= 2
+type Resets = List<(Tick, Lead)> where it.size <= 4
+
+// Runs a clock from minute -10 to 20, and returns its offsets. They're none if a change is passed
+// over, or if one takes the clock to another's time.
+fn ticked_offsets(first: Offset, changes: [Change]) -> List<Int>? {
+  var offset = first, offsets = List<Int>(), made = List<Int>()
+  for minute in -10..20 {
+    reached = minute + offset
+    if not made.has(reached) and changes.first_where(due => due.minutes == reached) is some(due) {
+      offset = due.offset
+      made.push(reached)
+    }
+
+    shown = minute + offset
+    if made.last() != shown and changes.any(other => other.minutes == shown) { return none }
+    offsets.push(offset)
+  }
+
+  if made == changes.map(given => given.minutes).sorted() { offsets } else { none }
+}
+
+test "several changes are all followed, or refused if one's time is skipped or repeated" (
+  first: Lead,
+  resets: Resets,
+) {
+  changes = resets.map(((minutes, offset)) => Change { date: day("1970-01-01"), minutes, offset })
+  if ticked_offsets(first, changes) is some(offsets) {
+    clock = WallClock(offset_text(first), changes)
+    for at, offset in offsets { expect clock.offset_at(at - 10) == offset }
+  } else {
+    expect WallClock(offset_text(first), changes) fails :changes_overlap
+  }
+}
