@@ -81,7 +81,9 @@ pub fn WallClock.new(name: Str, changes: [Change] = []) -> WallClock {
   var last_minute = Int.min_value(), last_reading = Int.min_value()
   for change in changes.sorted_by(change => change.reading()) {
     minute = change.reading() - offset
-    if minute <= last_minute or change.reading() == last_reading { fail ClockError.changes_overlap }
+    is_skipped = minute <= last_minute
+    repeats_last = min(change.reading(), minute + change.offset) <= last_reading
+    if is_skipped or repeats_last { fail ClockError.changes_overlap }
     steps.push((moment(minute), zone_offset(change.offset)))
     offset = change.offset
     last_minute = minute
