@@ -1,6 +1,10 @@
+import time
+import zone
 import ./clocks { Change, WallClock }
 import ./contours { Point }
-import ./samples { attribute, hours, inari, outlines_of, winding }
+import ./samples { attribute, day, hours, inari, outlines_of, winding }
+import ./season { Night }
+import ./windows { Window }
 
 // Returns the source of each night's group.
 fn night_groups(svg: Str) -> List<Text> {
@@ -183,4 +187,60 @@ test "a night's date and phase are over its own column, and the working hours ar
   new_moon = svg.cut_text("<title>new moon</title>").1 else panic("no new moon")
   expect number(new_moon, "cx") == middles[2]
   expect [316, 556].all(y => svg.contains("<path class=\"working\" d=\"M72,{y}H1172\"/>"))
+}
+
+fn tooltip_of(group: Str) -> Text {
+  (group.cut_text("<title>").1 else panic("no tooltip")).cut('<').0
+}
+
+// Reads a time such as 03:30 UTC+02:00, on the night of 8 December 2026.
+fn moment_of(shown: Str, offset: Str) -> Moment {
+  date = if shown < "12:00" { "2026-12-09" } else { "2026-12-08" }
+  time.parse("{date}T{shown}:00{offset.trim_prefix("UTC")}") else panic("not a time")
+}
+
+// The guide copies these times into the bookings.
+test "wherever a tour is around a clock change, its tooltip has its real start and end" {
+  (offset, changed) = each(("+01:00", "03:00 to 02:00"), ("+03:00", "03:00 to 04:00"))
+  clock = WallClock("+02:00", [Change.read("2026-12-09T03:00={offset}") else panic("not a change")])
+  date = day("2026-12-08")
+  timeline = clock.night_of(date)
+
+  // The clock changes at minute 900.
+  edges = [600, 720, 899, 900, 901, 960, 1000]
+  for at, start in edges {
+    for end in edges[at + 1..] {
+      night = Night { date, timeline, window: Window { start, end } }
+      tooltip = tooltip_of(columns.draw(Layout(1), 0, night, clock).text())
+      ["Tue", "2026-12-08:", "tour", "from", from, from_offset, "to", to, to_offset, ..] =
+        tooltip.words().list() else panic("no times")
+      expect moment_of(from, from_offset) == date.start_of_day() + 10h + 1m * start
+      expect moment_of(to, to_offset) == date.start_of_day() + 10h + 1m * end
+      expect tooltip.ends_with("; the clock goes from {changed}")
+    }
+  }
+}
+
+test "a tour of any length is marked at its tooltip's times, and counted in the heading" {
+  var request = inari("2026-08-30", "2026-09-10")
+  request.terms.shortest = 1
+  request.terms.longest = each(1, 59, 180)
+  nights = season.plan(request)
+  svg = draw(request, "Inari")
+
+  var tours = 0
+  for position, group in night_groups(svg) {
+    marks = rectangles(group, "window").map(mark => (mark.y, mark.height))
+    if nights[position].window is some(Window { start, end }) {
+      tours += 1
+      expect marks == [(136.0 + F64(start) / 2.0, F64(end - start) / 2.0)]
+      [from, to] = [start, end].map(at => zone.format("%H:%M", Moment.epoch() + 12h + 1m * at))
+        else panic("not two times")
+      expect tooltip_of(group).contains(": tour from {from} to {to} (")
+    } else {
+      expect marks.is_empty() and tooltip_of(group).ends_with(": no tour")
+    }
+  }
+
+  expect 0 < tours < 12 and svg.contains("a tour fits on {tours} of 12 nights")
 }
