@@ -1,4 +1,4 @@
-import ./samples { inari }
+import ./samples { attribute, inari, number }
 
 fn labels(drawn: Html, class: Str) -> List<Text> {
   drawn.text()
@@ -34,4 +34,21 @@ test "wide columns are all numbered, and narrow ones every few days" {
 test "working hours that end at noon are ruled off at the bottom" {
   expect working_hours(Layout(100), samples.hours("04:00-12:00")).text().lines()
     == [`<path class="working" d="M72,616H1172"/>`, `<path class="working" d="M72,856H1172"/>`]
+}
+
+test "each hour is named on both sides, level with its line" {
+  drawn = hours(Layout(100)).into_text()
+  for hour in 0..=24 {
+    (y, name) = (136 + 30 * hour, "{((12 + hour) % 24).zero_pad(2)}:00")
+    expect drawn.contains("d=\"M72,{y}H1172\"")
+    expect [62, 1182].all(x => drawn.contains("x=\"{x}\" y=\"{y + 4}\">{name}<"))
+  }
+}
+
+test "a month's name begins at its first column" {
+  nights = season.plan(inari("2026-12-30", "2027-01-05"))
+  drawn = dates(Layout { nights: 7, column_width: 20 }, nights)
+  months = drawn.text().lines().filter(line => attribute(line, "class") == "month")
+  expect labels(drawn, "month") == ["Dec", "Dec", "January 2027", "January 2027"]
+  expect months.map(line => number(line, "x")) == [72.0, 72.0, 112.0, 112.0]
 }

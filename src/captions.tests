@@ -1,4 +1,4 @@
-import ./samples { hours, inari }
+import ./samples { attribute, hours, inari, number }
 
 test "the heading gives the place, the dates, the clock and the count of tours" {
   request = inari("2026-12-08", "2026-12-08")
@@ -18,4 +18,16 @@ test "the terms are spelled out" {
   terms.shortest = 180
   terms.hours = hours("00:00-24:00")
   expect terms_text(terms).starts_with("A tour lasts 3 h, at any hour,")
+}
+
+test "each caption for moonlight is under as many layers as the chart gives that light" {
+  tags = moon_legend(0).text().split('<').map(tag => "{tag}")
+  layers = tags.filter(tag => attribute(tag, "fill") == shading.moon_color)
+  captions = tags.filter(tag => attribute(tag, "class") == "caption")
+  expect captions.size == 5
+  for at, percent in [1, 5, 10, 25, 50] {
+    x = number(captions[at], "x")
+    expect captions[at].ends_with(">{percent}%+")
+    expect layers.count(layer => 0.0 <= x - number(layer, "x") < number(layer, "width")) == at + 1
+  }
 }

@@ -2,7 +2,7 @@ import time
 import zone
 import ./clocks { Change, WallClock }
 import ./contours { Point }
-import ./samples { attribute, day, hours, inari, outlines_of, winding }
+import ./samples { attribute, day, hours, inari, number, outlines_of, winding }
 import ./season { Night }
 import ./windows { Window }
 
@@ -12,10 +12,6 @@ fn night_groups(svg: Str) -> List<Text> {
 }
 
 data Rectangle { x: F64, y: F64, width: F64, height: F64 }
-
-fn number(tag: Str, name: Str) -> F64 {
-  attribute(tag, name)?.to_float() else panic("no such number")
-}
 
 fn rectangles(source: Str, class: Str) -> List<Rectangle> {
   source.split('<').filter(tag => tag.starts_with("rect class=\"{class}\"")).map(tag => Rectangle {

@@ -27,6 +27,10 @@ pub fn inari(first: Str, last: Str) -> Request {
 
 pub fn attribute(tag: Str, name: Str) -> Text? { "{(try tag.cut_text(" {name}=\"").1).cut('"').0}" }
 
+pub fn number(tag: Str, name: Str) -> F64 {
+  attribute(tag, name)?.to_float() else panic("no such number")
+}
+
 fn parse_point(text: Str) -> Point {
   [x, y] = text.split(',').filter_map(part => part.to_float()) else panic("not a point")
   Point { x, y }
