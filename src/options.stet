@@ -22,7 +22,7 @@ pub data Options {
   longitude: Longitude,  // degrees east, or negative for west
   first: Date,  // the evening of the first night, like 2026-09-01
   last: Date,  // the evening of the last night
-  zone: Text,  // the clock: a name like Europe/Helsinki, or an offset from UTC like +02:00
+  zone: Text,  // a name like Europe/Helsinki, or the UTC offset before any --change, like +03:00
   changes: List<Change>,  // when the clock changes, and its new offset: 2026-10-25T04:00=+02:00
   hours: Hours = Hours { start: 18 * 60, end: 2 * 60 },  // the working hours
   sun_below: Depth = 12.0,  // how far below the horizon the sun has to be
