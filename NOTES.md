@@ -1,7 +1,9 @@
 # Notes
 
 ## Open questions
-None.
+- **Should a `--change` that changes nothing be refused?** It's accepted. So `--zone +02:00 --change 2026-10-25T04:00=+02:00`, where `--zone +03:00` was meant, gives an autumn that's an hour out, with no warning.
+- **Should a night be marked if its tour only fits without the 0.05° margin?** It isn't. At Inari with the defaults, the sun's margin costs four nights in ten winters, such as 2028-08-29. Without it, a tour's ends could be a little too light.
+- **Should a tour be able to cross noon?** It can't, so `--hours 10:00-14:00 --shortest 3h` never gets one, even in polar night. Its mark would have to be split between two columns.
 
 ## Rules that must always hold
 1. Every night from my first date to my last has exactly one column, in order, even when the sun never rises or never sets.
@@ -21,8 +23,11 @@ None.
 - A tour's length is real time. A mark leaves out an hour that the clock skips.
 - An hour that the clock repeats is working time on both passes, if it's within the working hours. Its shading shows the first pass.
 - If a clock is set back across noon, the repeated minutes before that noon get no tour.
+- If a clock is set forward across noon, each of the two nights shows its own part of the jump.
 - A date that a zone skips still has its column.
+- Changes by hand are made in the order of their times, however they're typed. They overlap if one skips, repeats or lands on another's time.
 - The middle of a column is exactly its night, and the bands blend into the next night toward its edges.
 - Moonlight isn't shaded over daylight or civil twilight.
 - If `--longest` is under an hour, `--shortest` defaults to the same length.
+- A title is one line, and is cut off at the edge of the page.
 - The odd seconds in old local mean times are dropped.

@@ -53,7 +53,7 @@ pub Options is cli.Cli {
 }
 
 pub fn Options.request(self) -> Request {
-  // Only a clock that makes no sense is refused.
+  // A request is only refused if its clock is. Which clocks those are is only tested.
   claim succeeds == (WallClock(@zone, @changes) returns _)
 
   // The place, the dates and the clock are the guide's.
