@@ -2,8 +2,6 @@
 
 ## Open questions
 - **Should a `--change` that changes nothing be refused?** It's accepted. So `--zone +02:00 --change 2026-10-25T04:00=+02:00`, where `--zone +03:00` was meant, gives an autumn that's an hour out, with no warning.
-- **Should a night be marked if its tour only fits without the 0.05° margin?** It isn't. At Inari with the defaults, the sun's margin costs four nights in ten winters, such as 2028-08-29. Without it, a tour's ends could be a little too light.
-- **Should a tour be able to cross noon?** It can't, so `--hours 10:00-14:00 --shortest 3h` never gets one, even in polar night. Its mark would have to be split between two columns.
 
 ## Rules that must always hold
 1. Every night from my first date to my last has exactly one column, in order, even when the sun never rises or never sets.
