@@ -1,6 +1,6 @@
 // These tests run the real main on a simulated machine.
 import time
-import server/scenarios { CommandResult, read_file, run_command }
+import server/scenarios { CommandResult, read_file, run_command, write_file }
 import ./sky { Place, Sky }
 
 fn with_tool(scene: fn()) { scenarios.run(main, autostart: false, scene) }
@@ -78,6 +78,66 @@ test "a clock change can be given by hand" with scenarios {
     clock = "--zone -08:00 --change 2026-11-01T02:00=-09:00"
     chart = run_command("--lat 64.8 --lon -147.7 {clock} --from 2026-10-31 --to 2026-10-31").stdout
     expect chart.contains("the clock goes from 02:00 to 01:00")
+  })
+}
+
+// The mistake is refused whether the chart would be printed, saved, or saved over another.
+fn expect_refusal(arguments: Str, message: Str) {
+  write_file("old.svg", "last year's")
+  for out in ["", "-o never.svg", "-o old.svg"] {
+    expect run_command("{arguments} {out}") == refused(message)
+  }
+
+  expect read_file("never.svg") is none and read_file("old.svg") == "last year's"
+}
+
+test "a --change that changes nothing is refused, even outside the dates" with scenarios {
+  (clock, idle) = each(
+    ("+02:00 --change 2026-10-25T04:00=+02:00", "2026-10-25T04:00=+02:00"),
+    (
+      "+03:00 --change 2027-03-28T03:00=+02:00 --change 2026-10-25T04:00=+02:00",
+      "2027-03-28T03:00=+02:00",
+    ),
+    (
+      "+02:00 --change 2027-03-28T03:00=+02:00 --change 2026-10-25T04:00=+02:00",
+      "2026-10-25T04:00=+02:00",
+    ),
+    ("-00:00 --change 2026-10-25T04:00=+00:00", "2026-10-25T04:00=+00:00"),
+  )
+  dates = each("--from 2026-09-05 --to 2026-09-06", "--from 2027-04-01 --to 2027-04-01")
+  with_tool(() => {
+    expect_refusal(
+      "--lat 68.91 --lon 27.03 --zone {clock} {dates}",
+      "--change \"{idle}\" changes nothing: the clock already has that offset",
+    )
+  })
+}
+
+test "an overlap or a named zone is reported before a change that changes nothing" with scenarios {
+  idle = "--change 2026-10-25T04:00=+02:00"
+  spring = "--change 2027-03-28T03:00=+03:00 --change 2027-03-28T03:30=+02:00"
+  overlap = "one --change is at a time that another repeats or skips"
+  (clock, message) = each(
+    ("+03:00 {idle} {idle}", overlap),
+    ("+02:00 {idle} {spring}", overlap),
+    ("Etc/GMT-2 {idle}", "--change needs a --zone that's an offset, like +03:00"),
+  )
+  with_tool(() => {
+    expect_refusal(
+      "--lat 68.91 --lon 27.03 --zone {clock} --from 2026-10-24 --to 2026-10-24",
+      message,
+    )
+  })
+}
+
+test "a --change can go back to the --zone offset, and be typed first" with scenarios {
+  clock = "--zone +03:00 --change 2027-03-28T03:00=+03:00 --change 2026-10-25T04:00=+02:00"
+  with_tool(() => {
+    expect run_command(
+      "--lat 68.91 --lon 27.03 {clock} --from 2027-04-01 --to 2027-04-01 -o both.svg"
+    ) == CommandResult {}
+    chart = read_file("both.svg") else panic("not saved")
+    expect chart.contains(">Thu 2027-04-01: tour from 23:00 to 02:00 (3 h)<")
   })
 }
 
