@@ -71,6 +71,11 @@ fn zone_offset(offset: Offset) -> zone.Offset { zone.Offset { seconds: offset * 
 
 // `name` is a zone of the tz database, or the offset before the earliest of `changes`.
 pub fn WallClock.new(name: Str, changes: [Change] = []) -> WallClock {
+  // No change is accepted that gives the clock the offset that it has until then.
+  claim if succeeds and parse_offset(name) is some(start) {
+    every change in changes { not is_idle(change, start, changes) }
+  }
+
   first = parse_offset(name) else {
     rules = tzdata.load(name) else fail ClockError.unknown_zone
     if not changes.is_empty() { fail ClockError.zone_has_changes }
@@ -173,4 +178,19 @@ pub spec fn is_first_noon(minute: Int, clock: WallClock, day: Int) -> Bool {
   minute >= day * 1440 - 720
     and shown_at(clock, day, minute) >= 0
     and every earlier in day * 1440 - 720..minute { shown_at(clock, day, earlier) < 0 }
+}
+
+// A change's offset is that of the latest change before it, or the starting one if there's none.
+spec fn is_idle(change: Change, start: Offset, changes: [Change]) -> Bool {
+  if every other in changes { other.reading() >= change.reading() } {
+    change.offset == start
+  } else {
+    any previous in changes {
+      previous.offset == change.offset
+        and previous.reading() < change.reading()
+        and every other in changes {
+          not (previous.reading() < other.reading() < change.reading())
+        }
+    }
+  }
 }

@@ -111,34 +111,53 @@ type Tick = Int where 0 <= it <= 12
 type Lead = Int where -2 <= it <= 2
 type Resets = List<(Tick, Lead)> where it.size <= 4
 
-// Runs a clock from minute -10 to 20, and returns its offsets. They're none if a change is passed
-// over, or if one takes the clock to another's time.
-fn ticked_offsets(first: Offset, changes: [Change]) -> List<Int>? {
-  var offset = first, offsets = List<Int>(), made = List<Int>()
+// A clock's offset at each minute, and the changes that left it as it was, in the order it met
+// them.
+data Run { offsets: List<Int>, idle: List<Change> }
+
+// Runs a clock from minute -10 to 20. Returns none if a change is passed over, or if one takes the
+// clock to another's time.
+fn run_clock(first: Offset, changes: [Change]) -> Run? {
+  var offset = first, run = Run { offsets: [], idle: [] }, made = List<Int>()
   for minute in -10..20 {
     reached = minute + offset
     if not made.has(reached) and changes.first_where(due => due.minutes == reached) is some(due) {
       offset = due.offset
       made.push(reached)
+      if minute + offset == reached { run.idle.push(due) }
     }
 
     shown = minute + offset
     if made.last() != shown and changes.any(other => other.minutes == shown) { return none }
-    offsets.push(offset)
+    run.offsets.push(offset)
   }
 
-  if made == changes.map(given => given.minutes).sorted() { offsets } else { none }
+  if made == changes.map(given => given.minutes).sorted() { run } else { none }
 }
 
-test "several changes are all followed, or refused if one's time is skipped or repeated" (
+fn refusal(name: Str, changes: [Change]) -> Text {
+  _ = WallClock(name, changes) catch e { return e.message.unquoted() }
+  "accepted"
+}
+
+test "several changes each move the clock, or are refused if they overlap or one changes nothing" (
   first: Lead,
   resets: Resets,
 ) {
+  name = offset_text(first)
   changes = resets.map(((minutes, offset)) => Change { date: day("1970-01-01"), minutes, offset })
-  if ticked_offsets(first, changes) is some(offsets) {
-    clock = WallClock(offset_text(first), changes)
-    for at, offset in offsets { expect clock.offset_at(at - 10) == offset }
-  } else {
-    expect WallClock(offset_text(first), changes) fails :changes_overlap
+  run = run_clock(first, changes) else {
+    expect WallClock(name, changes) fails :changes_overlap
+    return
   }
+
+  if run.idle.first() is some(earliest) {
+    expect refusal(name, changes).contains("\"{earliest}\" changes nothing")
+  }
+
+  // The rest are accepted and followed, and the clock jumps once for each.
+  moving = changes.filter(given => not run.idle.has(given))
+  clock = WallClock(name, moving)
+  for at, offset in run.offsets { expect clock.offset_at(at - 10) == offset }
+  expect clock.night_of(day("1969-12-31")).jumps().size == moving.size
 }
