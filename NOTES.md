@@ -1,7 +1,7 @@
 # Notes
 
 ## Open questions
-- **Should a `--change` that changes nothing be refused?** It's accepted. So `--zone +02:00 --change 2026-10-25T04:00=+02:00`, where `--zone +03:00` was meant, gives an autumn that's an hour out, with no warning.
+None.
 
 ## Rules that must always hold
 1. Every night from my first date to my last has exactly one column, in order, even when the sun never rises or never sets.
@@ -10,6 +10,7 @@
 4. A night is left unmarked if it has no such window, and only then.
 5. The marked window is the best of its night: the longest, up to a full tour, then the darkest, then the earliest.
 6. The shading and the marks are at the times when they really happen.
+7. Every clock change that I type either moves the clock or is refused.
 
 ## Other rules
 - A night has the date of its evening, and begins when the clock first reaches noon.
@@ -24,6 +25,7 @@
 - If a clock is set forward across noon, each of the two nights shows its own part of the jump.
 - A date that a zone skips still has its column.
 - Changes by hand are made in the order of their times, however they're typed. They overlap if one skips, repeats or lands on another's time.
+- A change to the offset that the clock already has by then is refused, even outside the charted dates, and `-00:00` is the same as `+00:00`. The message names the earliest such change. An overlap, or a change with a named zone, is reported first.
 - The middle of a column is exactly its night, and the bands blend into the next night toward its edges.
 - Moonlight isn't shaded over daylight or civil twilight.
 - If `--longest` is under an hour, `--shortest` defaults to the same length.

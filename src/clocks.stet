@@ -59,10 +59,15 @@ pub Change is FromText {
 
 fn Change.reading(self) -> Int { @date.day_number() * day_minutes + @minutes }
 
-pub table ClockError | message: LogLine {
-  unknown_zone       | "--zone has to be a name like Europe/Helsinki or an offset like +02:00"
-  zone_has_changes   | "--change needs a --zone that's an offset, like +03:00"
-  changes_overlap    | "one --change is at a time that another repeats or skips"
+pub type ClockError = unknown_zone | zone_has_changes | changes_overlap | changes_nothing(Change)
+
+pub fn ClockError.message(self) -> LogLine {
+  match self {
+    :unknown_zone => "--zone has to be a name like Europe/Helsinki or an offset like +02:00"
+    :zone_has_changes => "--change needs a --zone that's an offset, like +03:00"
+    :changes_overlap => "one --change is at a time that another repeats or skips"
+    :changes_nothing(idle) => "--change {idle} changes nothing: the clock already has that offset"
+  }
 }
 
 pub type WallClock { rules: zone.Zone, pub readonly name: Text }
@@ -82,18 +87,37 @@ pub fn WallClock.new(name: Str, changes: [Change] = []) -> WallClock {
     return WallClock { rules, name }
   }
 
-  var steps = List<(Moment, zone.Offset)>(), offset = first
+  var steps = List<(Moment, zone.Offset)>(), offset = first, first_idle: Change? = none
   var last_minute = Int.min_value(), last_reading = Int.min_value()
-  for change in changes.sorted_by(change => change.reading()) {
+  in_order = changes.sorted_by(change => change.reading())
+  for at, change in in_order {
+    invariant if at == 0 {
+      offset == first
+    } else {
+      offset == in_order[at - 1].offset and last_reading == in_order[at - 1].reading()
+    }
+
+    invariant if first_idle is none {
+      every i in 0..at { not is_idle(in_order[i], first, changes) }
+    }
+
+    invariant every i in 0..at {
+      every j in 0..i { in_order[j].reading() < in_order[i].reading() }
+    }
+
     minute = change.reading() - offset
     is_skipped = minute <= last_minute
     repeats_last = min(change.reading(), minute + change.offset) <= last_reading
     if is_skipped or repeats_last { fail ClockError.changes_overlap }
+    if change.offset == offset and first_idle is none { first_idle = change }
     steps.push((moment(minute), zone_offset(change.offset)))
     offset = change.offset
     last_minute = minute
     last_reading = change.reading()
   }
+
+  // This waits until the end, since an overlap is reported first even if it comes later.
+  if first_idle is some(idle) { fail ClockError.changes_nothing(idle) }
 
   WallClock {
     rules: zone.Zone.from_changes(zone_offset(first), steps),

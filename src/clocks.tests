@@ -1,4 +1,4 @@
-import ./samples { day }
+import ./samples { clock_through, day }
 
 fn change(text: Str) -> Change { Change.read(text) else panic("not a change") }
 
@@ -58,7 +58,7 @@ test "each minute is in one night, however the clock is changed" (
   minutes: Minutes,
 ) {
   given = Change { date: day("2027-01-10"), minutes, offset: after }
-  clock = WallClock(offset_text(before), [given])
+  clock = clock_through(before, given)
   var end = clock.night_of(day("2027-01-07")).start
   for date in day("2027-01-07").through(day("2027-01-13")) {
     night = clock.night_of(date)
@@ -73,8 +73,7 @@ test "a change by hand happens at the minute that's given, from the old offset t
   after: Offset,
   minutes: Minutes,
 ) {
-  clock =
-    WallClock(offset_text(before), [Change { date: day("1970-01-01"), minutes, offset: after }])
+  clock = clock_through(before, Change { date: day("1970-01-01"), minutes, offset: after })
   changes_at = minutes - before
   expect [-9999, -1, 0, 9999].map(later => clock.offset_at(changes_at + later))
     == [before, before, after, after]
@@ -136,7 +135,7 @@ fn run_clock(first: Offset, changes: [Change]) -> Run? {
 }
 
 fn refusal(name: Str, changes: [Change]) -> Text {
-  _ = WallClock(name, changes) catch e { return e.message.unquoted() }
+  _ = WallClock(name, changes) catch e { return e.message().unquoted() }
   "accepted"
 }
 

@@ -11,7 +11,7 @@ claim before chart.draw(drawn, _) {
 
 fn main() -> u8 {
   given = cli.read<Options>("dark-hours") catch e { return cli.report(e) }
-  request = given.request() catch e { return cli.report(cli.invalid("dark-hours", e.message)) }
+  request = given.request() catch e { return cli.report(cli.invalid("dark-hours", e.message())) }
   svg = chart.draw(request, given.title)
   io.save_or_print(given.out?.path(), add => add(svg)) catch e {
     return io.report(1, "dark-hours: {e}")

@@ -1,6 +1,6 @@
 // What the tests of several modules share.
 import time { Date }
-import ./clocks { WallClock }
+import ./clocks { Change, Offset, WallClock }
 import ./contours { Point }
 import ./season { Request }
 import ./sky { Place }
@@ -8,6 +8,11 @@ import ./windows { Hours, Terms }
 
 pub fn day(text: Str) -> Date { Date.parse(text) else panic("not a date") }
 pub fn hours(text: Str) -> Hours { Hours.read(text) else panic("not hours") }
+
+// Returns a clock that goes from `before` to the offset of `change`, even if they're the same.
+pub fn clock_through(before: Offset, change: Change) -> WallClock {
+  WallClock(clocks.offset_text(before), if change.offset == before { [] } else { [change] })
+}
 
 pub fn inari(first: Str, last: Str) -> Request {
   Request {

@@ -3,7 +3,7 @@ import tzdata
 import zone { LocalTime }
 import ./clocks { Change, Offset, WallClock }
 import ./contours { Point }
-import ./samples { inari, outlines_of, winding }
+import ./samples { clock_through, inari, outlines_of, winding }
 import ./season { Request }
 import ./sky { Sky }
 
@@ -103,8 +103,7 @@ test "however the clock jumps, each minute is shaded with the sky of its first p
   minutes: Minutes,
 ) {
   var request = inari("2026-10-23", "2026-10-24")
-  request.clock =
-    WallClock(clocks.offset_text(before), [Change { date: request.last, minutes, offset: after }])
+  request.clock = clock_through(before, Change { date: request.last, minutes, offset: after })
   nights = season.plan(request)
   svg = draw(Layout { nights: 2, column_width: 6 }, request.place, nights).into_text()
   bands = read_bands(svg)
