@@ -141,6 +141,21 @@ test "a --change can go back to the --zone offset, and be typed first" with scen
   })
 }
 
+const too_many_nights = "--to is too long after --from: a chart has at most 3660 nights"
+
+// test/run.sh draws the 3,660 nights that end a day sooner.
+test "more than 3660 nights are refused" with scenarios {
+  with_tool(() => expect_refusal("{inari} --from 2026-09-01 --to 2036-09-08", too_many_nights))
+}
+
+test "a single night in the year 9999 has its column" with scenarios {
+  with_tool(() => {
+    expect run_command("{inari} --from 9999-12-31 --to 9999-12-31 -o far.svg") == CommandResult {}
+    chart = read_file("far.svg") else panic("not saved")
+    expect chart.count(`class="column"`) == 1 and chart.contains(">Fri 9999-12-31: ")
+  })
+}
+
 test "a mistake in the options is named" with scenarios {
   (arguments, message) = each(
     ("--lat 90.1", "--lat: has to be from -90 to 90"),

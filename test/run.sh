@@ -44,6 +44,10 @@ check summer.svg 2027-05-01 2027-07-31 none
 "$PROGRAM" --lat 90 --lon 0 --zone UTC --from 2026-01-01 --to 2030-12-31 > pole.svg
 check pole.svg 2026-01-01 2030-12-31 some
 
+# The longest chart has 3,660 nights.
+"$PROGRAM" $inari --from 2026-09-01 --to 2036-09-07 > longest.svg
+check longest.svg 2026-09-01 2036-09-07 some
+
 code=0
 "$PROGRAM" $inari --from 2027-01-02 --to 2027-01-01 -o never.svg 2> error || code=$?
 test "$code" = 2
