@@ -3,10 +3,16 @@ import cli
 import io
 import ./chart
 import ./options { Options }
+import ./season
 
 // A chart is only drawn for the request that the command line stands for.
 claim before chart.draw(drawn, _) {
   any cli.read<Options>(_, _, _, _, _) returned typed { identical(drawn, typed.request()) }
+}
+
+// The computer is never set to work on a season of more than about ten years.
+claim before season.plan(planned) {
+  planned.last.day_number() - planned.first.day_number() + 1 <= 3660
 }
 
 fn main() -> u8 {
