@@ -4,7 +4,7 @@
 None.
 
 ## Rules that must always hold
-1. Every night from my first date to my last has exactly one column, in order, even when the sun never rises or never sets.
+1. Every night from my first date to my last has exactly one column, in order, even when the sun never rises or never sets. A run of more than 3660 nights is refused before any is worked out, and never cut short.
 2. No part of a suggested window is brighter than I asked for, from twilight or from the moon.
 3. No part of a suggested window is outside my working hours, as my clock shows them, even on a night when it changes.
 4. A night is left unmarked if it has no such window, and only then.

@@ -145,7 +145,22 @@ const too_many_nights = "--to is too long after --from: a chart has at most 3660
 
 // test/run.sh draws the 3,660 nights that end a day sooner.
 test "more than 3660 nights are refused" with scenarios {
-  with_tool(() => expect_refusal("{inari} --from 2026-09-01 --to 2036-09-08", too_many_nights))
+  last = each("2036-09-08", "2062-04-20", "9027-04-20")
+  with_tool(() => expect_refusal("{inari} --from 2026-09-01 --to {last}", too_many_nights))
+}
+
+// The zone is checked after the dates, so a wrong one shows that they passed, with nothing drawn.
+test "the limit counts nights, whatever the year and its leap days" with scenarios {
+  (first, last, one_more) = each(
+    ("0000-01-01", "0010-01-07", "0010-01-08"),
+    ("2095-03-01", "2105-03-08", "2105-03-09"),
+    ("9989-12-23", "9999-12-30", "9999-12-31"),
+  )
+  with_tool(() => {
+    expect run_command("{inari} --zone Lapland --from {first} --to {last}").stderr
+      .contains("--zone has to be")
+    expect run_command("{inari} --from {first} --to {one_more}") == refused(too_many_nights)
+  })
 }
 
 test "a single night in the year 9999 has its column" with scenarios {

@@ -12,6 +12,7 @@ type Percent = F64 where 0.0 <= it <= 100.0, "has to be from 0 to 100"
 type TourLength = Duration
   where it >= 1m and it.micros() % 60_000_000 == 0, "has to be whole minutes, like 90m or 2h30m"
 
+const max_nights = 3660
 const default_longest = 3h
 const default_shortest = 1h
 
@@ -21,7 +22,7 @@ pub data Options {
   latitude: Latitude,  // degrees north, or negative for south
   longitude: Longitude,  // degrees east, or negative for west
   first: Date,  // the evening of the first night, like 2026-09-01
-  last: Date,  // the evening of the last night
+  last: Date,  // the evening of the last night, for at most 3660 nights in all
   zone: Text,  // a name like Europe/Helsinki, or the UTC offset before any --change, like +03:00
   changes: List<Change>,  // when the clock changes, and its new offset: 2026-10-25T04:00=+02:00
   hours: Hours = Hours { start: 18 * 60, end: 2 * 60 },  // the working hours
@@ -34,7 +35,9 @@ pub data Options {
   out: cli.File?,                          // where to save the chart, in place of printing it
 }
   where first.day_number() <= last.day_number(), "--to is before --from",
-    (shortest else 0s) <= (longest else default_longest), "--shortest is longer than --longest"
+    (shortest else 0s) <= (longest else default_longest), "--shortest is longer than --longest",
+    last.day_number() - first.day_number() < max_nights,
+    "--to is too long after --from: a chart has at most 3660 nights"
 
 pub Options is cli.Cli {
   latitude as "--lat DEGREES"
