@@ -4,13 +4,15 @@
 None.
 
 ## Rules that must always hold
-1. Every night from my first date to my last has exactly one column, in order, even when the sun never rises or never sets. A run of more than 3660 nights is refused before any is worked out, and never cut short.
+1. Every night from my first date to my last has exactly one column, or one line of the list, in order, even when the sun never rises or never sets. A run of more than 3660 nights is refused before any is worked out, and never cut short.
 2. No part of a suggested window is brighter than I asked for, from twilight or from the moon.
 3. No part of a suggested window is outside my working hours, as my clock shows them, even on a night when it changes.
-4. A night is left unmarked if it has no such window, and only then.
-5. The marked window is the best of its night: the longest, up to a full tour, then the darkest, then the earliest.
+4. A night is left unmarked if it's a night off or has no such window on my step, and only then.
+5. Every tour starts and ends on my step, and is the best of its night that does: the longest, up to a full tour, then the darkest, then the earliest.
 6. The shading and the marks are at the times when they really happen.
 7. Every clock change that I type either moves the clock or is refused.
+8. The list and the chart agree on every night's tour or reason, and the reason is true.
+9. A night off never has a tour, and changes no other night's.
 
 ## Other rules
 - A night has the date of its evening, and begins when the clock first reaches noon.
@@ -29,5 +31,10 @@ None.
 - The middle of a column is exactly its night, and the bands blend into the next night toward its edges.
 - Moonlight isn't shaded over daylight or civil twilight.
 - If `--longest` is under an hour, `--shortest` defaults to the same length.
+- A tour that ends just as the clock changes ends at the old clock's time, and one that starts then starts at the new clock's. Those are the times that have to be on the step.
+- The working hours only hold a tour in one unbroken stretch of real time. If noon or a clock change cuts them into parts that are each too short, the reason is `hours`.
+- A `--step` that isn't a length at all, such as `30`, gets the same refusal as one that doesn't divide an hour.
+- A range of nights off may start and end on the same date.
+- In the list, the morning after 9999-12-31 is `10000-01-01`.
 - A title is one line, and is cut off at the edge of the page.
 - The odd seconds in old local mean times are dropped.
