@@ -14,7 +14,7 @@ fn place_text(place: Place) -> Text {
 }
 
 pub fn heading(title: Str, request: Request, nights: [Night]) -> Html {
-  marked = nights.count(night => night.window is not none)
+  marked = nights.count(night => night.outcome is :tour(_))
   facts = "{place_text(request.place)} · {request.first} to {request.last} · clock: "
     + "{request.clock.name} · a tour fits on {marked} of {nights.size.with_noun("night", "nights")}"
   left = F64(layout.left)

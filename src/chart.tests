@@ -44,7 +44,7 @@ test "each night has one column, and a mark only if it has a window" {
     edge += column.width
 
     marks = rectangles(group, "window")
-    expect marks.size == if nights[position].window is none { 0 } else { 1 }
+    expect marks.size == if nights[position].outcome is :no_tour(_) { 0 } else { 1 }
     expect marks.all(mark => column.x < mark.x and mark.x + mark.width < edge)
   }
 }
@@ -206,7 +206,7 @@ test "wherever a tour is around a clock change, its tooltip has its real start a
   edges = [600, 720, 899, 900, 901, 960, 1000]
   for at, start in edges {
     for end in edges[at + 1..] {
-      night = Night { date, timeline, window: Window { start, end } }
+      night = Night { date, timeline, outcome: :tour(Window { start, end }) }
       tooltip = tooltip_of(columns.draw(Layout(1), 0, night, clock).text())
       ["Tue", "2026-12-08:", "tour", "from", from, from_offset, "to", to, to_offset, ..] =
         tooltip.words().list() else panic("no times")
@@ -227,14 +227,15 @@ test "a tour of any length is marked at its tooltip's times, and counted in the 
   var tours = 0
   for position, group in night_groups(svg) {
     marks = rectangles(group, "window").map(mark => (mark.y, mark.height))
-    if nights[position].window is some(Window { start, end }) {
+    if nights[position].outcome is :tour(Window { start, end }) {
       tours += 1
       expect marks == [(136.0 + F64(start) / 2.0, F64(end - start) / 2.0)]
       [from, to] = [start, end].map(at => zone.format("%H:%M", Moment.epoch() + 12h + 1m * at))
         else panic("not two times")
       expect tooltip_of(group).contains(": tour from {from} to {to} (")
     } else {
-      expect marks.is_empty() and tooltip_of(group).ends_with(": no tour")
+      :no_tour(reason) = nights[position].outcome else panic("no reason")
+      expect marks.is_empty() and tooltip_of(group).ends_with(": no tour ({reason.name})")
     }
   }
 

@@ -64,7 +64,11 @@ fn tour_text(night: Night, window: Window, clock: WallClock) -> Text {
 }
 
 fn tooltip(night: Night, clock: WallClock) -> Text {
-  tour = if night.window is some(window) { tour_text(night, window, clock) } else { "no tour" }
+  tour = match night.outcome {
+    :tour(window) => tour_text(night, window, clock)
+    :no_tour(reason) => "no tour ({reason.name})"
+  }
+
   var text = "{zone.format("%a", night.date.start_of_day())} {night.date}: {tour}"
   for jump in night.timeline.jumps() {
     text += "; the clock goes from {after_noon_text(jump.from)} to {after_noon_text(jump.to)}"
@@ -77,7 +81,7 @@ pub fn draw(page: Layout, position: Int, night: Night, clock: WallClock) -> Html
   // A mark is only drawn over the times of the night's window, so a night without one has none.
   claim before box(class, _, _, marked) {
     if class == "window" {
-      night.window is some(tour) and every shown in marked.from..marked.to {
+      night.outcome is :tour(tour) and every shown in marked.from..marked.to {
         night.timeline.readings[tour.start..tour.end].has(shown)
       }
     }
@@ -92,7 +96,7 @@ pub fn draw(page: Layout, position: Int, night: Night, clock: WallClock) -> Html
     parts.push(box("change", left, width, changed))
   }
 
-  if night.window is some(window) {
+  if night.outcome is :tour(window) {
     mark_width = min((width * 0.6).round(), max_mark_width)
     for stretch in stretches(night.timeline.readings[window.start..window.end]) {
       parts.push(box("window", left + (width - mark_width) / 2.0, mark_width, stretch))

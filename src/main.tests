@@ -25,10 +25,10 @@ test "the chart is printed, or saved" with scenarios {
 test "each option reaches the window" with scenarios {
   (arguments, outcome) = each(
     ("--hours 19:00-21:30", "tour from 19:00 to 21:30 (2 h 30 min)"),
-    ("--hours 19:00-21:30 --shortest 2h31m", "no tour"),
-    ("--hours 19:00-19:59", "no tour"),
+    ("--hours 19:00-21:30 --shortest 2h31m", "no tour (hours)"),
+    ("--hours 19:00-19:59", "no tour (hours)"),
     ("--hours 19:00-19:30 --longest 30m", "tour from 19:00 to 19:30 (30 min)"),
-    ("--sun-below 45", "no tour"),
+    ("--sun-below 45", "no tour (twilight)"),
   )
   with_tool(() => {
     expect run_command("{inari} {new_moon} {arguments}").stdout.contains("12-08: {outcome}<")
@@ -38,7 +38,7 @@ test "each option reaches the window" with scenarios {
 test "--moonlight is a percentage" with scenarios {
   with_tool(() => {
     full_moon = "{inari} --from 2026-12-23 --to 2026-12-23"
-    expect run_command("{full_moon} --moonlight 20").stdout.contains("12-23: no tour")
+    expect run_command("{full_moon} --moonlight 20").stdout.contains("12-23: no tour (moon)<")
     expect run_command("{full_moon} --moonlight 100").stdout.contains("12-23: tour from")
   })
 }
@@ -78,6 +78,13 @@ test "a clock change can be given by hand" with scenarios {
     clock = "--zone -08:00 --change 2026-11-01T02:00=-09:00"
     chart = run_command("--lat 64.8 --lon -147.7 {clock} --from 2026-10-31 --to 2026-10-31").stdout
     expect chart.contains("the clock goes from 02:00 to 01:00")
+  })
+}
+
+test "a skipped hour can leave the hours too short, and is told after the reason" with scenarios {
+  with_tool(() => {
+    chart = run_command("{inari} --from 2027-03-27 --to 2027-03-27 --hours 02:30-04:15").stdout
+    expect chart.contains(">Sat 2027-03-27: no tour (hours); the clock goes from 03:00 to 04:00<")
   })
 }
 

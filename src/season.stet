@@ -2,13 +2,13 @@
 import time { Date }
 import ./clocks { Timeline, WallClock }
 import ./sky { Place, Sky }
-import ./windows { Glow, Minute, Terms, Window }
+import ./windows { Glow, Minute, Outcome, Terms }
 
 // `first` and `last` are the dates on which the first and last nights begin.
 pub data Request { place: Place, clock: WallClock, first: Date, last: Date, terms: Terms }
   where first.day_number() <= last.day_number()
 
-pub data Night { date: Date, timeline: Timeline, window: Window? }
+pub data Night { date: Date, timeline: Timeline, outcome: Outcome }
 
 // The sky is only worked out on the minute, so the sun and the moon are taken to be this many
 // degrees higher. That covers a peak within the minute, and most of the error of the series.
@@ -58,17 +58,17 @@ fn observe(place: Place, timeline: Timeline) -> List<Minute> {
 fn plan_night(request: Request, date: Date) -> Night {
   claim result.date == date
   claim result.timeline == request.clock.night_of(date)
-  claim windows.is_best(result.window, observe(request.place, result.timeline), request.terms)
+  claim windows.is_right(result.outcome, observe(request.place, result.timeline), request.terms)
 
   // The guide is never sent out at a time that the clock puts outside the working hours.
-  claim if result.window is some(window) {
+  claim if result.outcome is :tour(window) {
     window.end <= result.timeline.readings.size and every at in window.start..window.end {
       windows.is_at_work(request.terms.hours, result.timeline.readings[at])
     }
   }
 
   // Nor is the sun too high on any minute of the tour, from its start to its very end.
-  claim if result.window is some(window) {
+  claim if result.outcome is :tour(window) {
     every at in window.start..window.end {
       is_sun_below(request.terms.max_sun_height, request.place, result.timeline.start + at)
     }
@@ -76,8 +76,8 @@ fn plan_night(request: Request, date: Date) -> Night {
 
   proof margin_is_safe(request.terms.max_sun_height)
   timeline = request.clock.night_of(date)
-  window = windows.best_window(observe(request.place, timeline), request.terms)
-  Night { date, timeline, window }
+  outcome = windows.choose(observe(request.place, timeline), request.terms)
+  Night { date, timeline, outcome }
 }
 
 pub fn plan(request: Request) -> List<Night> {

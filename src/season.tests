@@ -2,12 +2,12 @@ import time { TimeOfDay }
 import tzdata
 import zone as zones { LocalTime }
 import ./samples { day, hours, inari }
-import ./windows { Hours }
+import ./windows { Hours, Reason }
 
 // Returns the first and last minutes of the first night's window, by the clock.
 fn first_tour(request: Request) -> Text? {
   night = plan(request)[0]
-  window = try night.window
+  :tour(window) = night.outcome else return none
   readings = night.timeline.readings[window.start..window.end]
   [readings[0], readings[readings.size - 1]].map(at => clocks.after_noon_text(at)).join(" ")
 }
@@ -15,7 +15,7 @@ fn first_tour(request: Request) -> Text? {
 test "the midnight sun leaves every night, and no window" {
   nights = plan(inari("2026-06-18", "2026-06-24"))
   expect nights.map(night => night.date) == day("2026-06-18").through(day("2026-06-24"))
-  expect nights.all(night => night.window is none)
+  expect nights.all(night => night.outcome is :no_tour(:twilight))
 }
 
 // The sun is lowest at 00:04: 12 minutes late for the longitude, and 8 early for the date.
@@ -53,7 +53,7 @@ test "in full night, the window keeps to the hour when the moon is lowest" {
 test "under a climbing moon, the window waits for the twilight to fade, and no longer" {
   request = any_light("2026-10-28", "14:00-00:00")
   night = plan(request)[0]
-  window = night.window else panic("no window")
+  :tour(window) = night.outcome else panic("no window")
   at_start = request.place.sky_at(clocks.moment(night.timeline.start + window.start))
   expect -18.0 < at_start.sun_height < -12.0
 }
@@ -83,7 +83,7 @@ test "a window's length is real time when the clock changes" {
     longest: 600,
   }
 
-  window = plan(request)[0].window else panic("no window")
+  :tour(window) = plan(request)[0].outcome else panic("no window")
   expect window.end - window.start == length
   expect first_tour(request) == "01:00 04:59"
 }
@@ -150,7 +150,7 @@ test "at every instant of a window it's dark enough and the guide is at work" (o
   terms = request.terms
   rules = rules_of(outing.zone.id)
   night = plan(request)[0]
-  window = night.window else return
+  :tour(window) = night.outcome else return
 
   for second in window.start * 60..window.end * 60 by 37 {
     instant = clocks.moment(night.timeline.start) + 1s * second
@@ -204,10 +204,21 @@ fn possible_tours(request: Request, date: Date) -> List<Tour> {
   tours
 }
 
+// Lifts the limits, and puts them back one by one until no tour is left.
+fn reason_for(request: Request, date: Date) -> Reason {
+  var eased = copy request
+  eased.terms = Terms { ..request.terms, max_sun_height: 999.0, max_moonlight: 999.0 }
+  if possible_tours(eased, date).is_empty() { return :hours }
+  eased.terms.max_sun_height = request.terms.max_sun_height
+  if possible_tours(eased, date).is_empty() { return :twilight }
+  :moon
+}
+
 fn expect_best_tour(request: Request, night: Night) {
   tours = possible_tours(request, night.date)
-  expect (night.window is none) == tours.is_empty()
-  window = night.window else return
+  expect (night.outcome is :no_tour(_)) == tours.is_empty()
+  if night.outcome is :no_tour(reason) { expect reason == reason_for(request, night.date) }
+  :tour(window) = night.outcome else return
 
   start = Moment.epoch() + 1m * (night.timeline.start + window.start)
   chosen = tours.first_where(tour => tour.start == start) else panic("no tour can start then")
@@ -237,6 +248,7 @@ test "in Lapland, each night has the best window that the sky allows" {
   nights = plan(request)
   for night in nights { expect_best_tour(request, night) }
 
-  lengths = nights.map(night => night.window.map(window => window.end - window.start) else 0)
+  lengths =
+    nights.map(night => if night.outcome is :tour(window) { window.end - window.start } else { 0 })
   expect lengths.has(0) and lengths.has(180) and lengths.any(length => 0 < length < 180)
 }

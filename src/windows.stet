@@ -1,4 +1,4 @@
-// Chooses a night's best tour window from what is known about each of its minutes.
+// Chooses a night's best tour window, or says why it has none, from what is known of its minutes.
 import ./clocks { day_minutes }
 
 type ClockTime = Int where 0 <= it < day_minutes
@@ -59,6 +59,11 @@ pub data Minute {
 // A night's minutes from position `start` up to, but not including, `end`.
 pub data Window { start: Size, end: Size } where start < end
 
+// Why a night has no tour. It gets the first of these that applies, and the guide sees its name.
+pub type Reason = hours | twilight | moon
+
+pub type Outcome = tour(Window) | no_tour(Reason)
+
 fn Terms.allows(self, minute: Minute) -> Bool {
   claim result == is_usable(self, minute)
 
@@ -70,7 +75,7 @@ fn Terms.allows(self, minute: Minute) -> Bool {
 fn total_glow(minutes: [Minute]) -> Int { minutes.sum(minute => Int(minute.glow)) }
 
 // Returns the longest window that meets the terms. Of several it's the darkest, and then the first.
-pub fn best_window(minutes: [Minute], terms: Terms) -> Window? {
+fn best_window(minutes: [Minute], terms: Terms) -> Window? {
   claim is_best(result, minutes, terms)
 
   var best: Window? = none, best_length = 0, best_glow = 0
@@ -105,6 +110,32 @@ pub fn best_window(minutes: [Minute], terms: Terms) -> Window? {
   }
 
   best
+}
+
+// Whether `length` minutes in a row pass the test.
+fn has_run(minutes: [Minute], length: Length, passes: pure fn(Minute) -> Bool) -> Bool {
+  var run_start = 0
+  for at, minute in minutes {
+    if not passes(minute) { run_start = at + 1 }
+    if at + 1 - run_start == length { return true }
+  }
+
+  false
+}
+
+pub fn choose(minutes: [Minute], terms: Terms) -> Outcome {
+  claim is_right(result, minutes, terms)
+
+  if best_window(minutes, terms) is some(window) { return :tour(window) }
+
+  fits_hours = has_run(minutes, terms.shortest, minute => terms.hours.covers(minute.reading))
+  if not fits_hours { return :no_tour(:hours) }
+
+  fits_sun = has_run(minutes, terms.shortest, minute => {
+    terms.hours.covers(minute.reading) and minute.sun_height <= terms.max_sun_height
+  })
+
+  :no_tour(if fits_sun { :moon } else { :twilight })
 }
 
 // The rest of this file states the rules for the claims, apart from the code that follows them.
@@ -166,6 +197,44 @@ spec fn is_best_within(choice: Window?, count: Int, minutes: [Minute], terms: Te
     }
 }
 
-pub spec fn is_best(choice: Window?, minutes: [Minute], terms: Terms) -> Bool {
+spec fn is_best(choice: Window?, minutes: [Minute], terms: Terms) -> Bool {
   is_best_within(choice, minutes.size, minutes, terms)
+}
+
+// In these three, the shortest tour fits the working hours, then the sun's limit too, and then the
+// moonlight's as well. Where it doesn't, no longer one can.
+spec fn fits_the_hours(minutes: [Minute], terms: Terms) -> Bool {
+  any start in 0..=minutes.size - terms.shortest {
+    every i in start..start + terms.shortest { is_at_work(terms.hours, minutes[i].reading) }
+  }
+}
+
+spec fn fits_the_sun(minutes: [Minute], terms: Terms) -> Bool {
+  any start in 0..=minutes.size - terms.shortest {
+    every i in start..start + terms.shortest {
+      is_at_work(terms.hours, minutes[i].reading) and minutes[i].sun_height <= terms.max_sun_height
+    }
+  }
+}
+
+spec fn fits_the_moon(minutes: [Minute], terms: Terms) -> Bool {
+  any start in 0..=minutes.size - terms.shortest {
+    every i in start..start + terms.shortest { is_usable(terms, minutes[i]) }
+  }
+}
+
+spec fn is_first_reason(reason: Reason, minutes: [Minute], terms: Terms) -> Bool {
+  match reason {
+    :hours => not fits_the_hours(minutes, terms)
+    :twilight => fits_the_hours(minutes, terms) and not fits_the_sun(minutes, terms)
+    :moon => fits_the_sun(minutes, terms) and not fits_the_moon(minutes, terms)
+  }
+}
+
+// The tour is the best there is, or else there's none and the reason is true.
+pub spec fn is_right(outcome: Outcome, minutes: [Minute], terms: Terms) -> Bool {
+  match outcome {
+    :tour(window) => is_best(window, minutes, terms)
+    :no_tour(reason) => is_best(none, minutes, terms) and is_first_reason(reason, minutes, terms)
+  }
 }

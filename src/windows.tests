@@ -25,6 +25,22 @@ test "a night without enough dark minutes in a row has no window" {
   expect best_window(night(each("", "SSS", "MMM", "0S0M0")), terms()) is none
 }
 
+test "a night without a tour gets the first reason that applies" {
+  (picture, working, reason) = each(
+    ("", "12:00-12:00", Reason.hours),
+    ("SM00", "12:00-12:01", Reason.hours),
+    ("MSM0", "12:00-12:03", Reason.twilight),
+    ("0S0S", "12:00-12:00", Reason.twilight),
+    ("SSM0", "12:00-12:00", Reason.moon),
+    ("0M00", "12:00-12:03", Reason.moon),
+  )
+  expect choose(night(picture), terms(working)) == :no_tour(reason)
+}
+
+test "working hours in two parts don't add up to a tour" {
+  expect choose(night("000"), terms("12:02-12:01")) == :no_tour(:hours)
+}
+
 test "a window stops at both ends of the working hours" {
   expect best_window(night("0099900"), terms("12:02-12:05", longest: 9))
     == Window { start: 2, end: 5 }
