@@ -29,8 +29,9 @@ fn terms_text(terms: Terms) -> Text {
   }
 
   hours = if terms.hours.start == terms.hours.end { "at any hour" } else { "within {terms.hours}" }
-  "A tour lasts {length}, {hours}, with the sun at least {terms.max_sun_height.abs()}° below the "
-    + "horizon and moonlight at most {(terms.max_moonlight * 100.0).round_to(4)}%. "
+  step = if terms.step.minutes > 1 { ", on a {length_text(terms.step.minutes)} step" } else { "" }
+  "A tour lasts {length}, {hours}{step}, with the sun at least {terms.max_sun_height.abs()}° below "
+    + "the horizon and moonlight at most {(terms.max_moonlight * 100.0).round_to(4)}%. "
     + "A column is the night that begins on its date."
 }
 

@@ -20,6 +20,13 @@ test "the terms are spelled out" {
   expect terms_text(terms).starts_with("A tour lasts 3 h, at any hour,")
 }
 
+test "the terms give a step that's over a minute" {
+  (minutes, shown) = each((2, "2 min"), (30, "30 min"), (60, "1 h"))
+  var terms = inari("2026-12-08", "2026-12-08").terms
+  terms.step = windows.Step { minutes }
+  expect terms_text(terms).contains("within 18:00-02:00, on a {shown} step, with the sun")
+}
+
 test "each caption for moonlight is under as many layers as the chart gives that light" {
   tags = moon_legend(0).text().split('<').map(tag => "{tag}")
   layers = tags.filter(tag => attribute(tag, "fill") == shading.moon_color)

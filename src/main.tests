@@ -28,6 +28,8 @@ test "each option reaches the window" with scenarios {
     ("--hours 19:00-21:30 --shortest 2h31m", "no tour (hours)"),
     ("--hours 19:00-19:59", "no tour (hours)"),
     ("--hours 19:00-19:30 --longest 30m", "tour from 19:00 to 19:30 (30 min)"),
+    ("--step 30m", "tour from 22:30 to 01:30 (3 h)"),
+    ("--hours 19:05-20:55 --step 1h", "no tour (step)"),
     ("--sun-below 45", "no tour (twilight)"),
   )
   with_tool(() => {
@@ -145,6 +147,16 @@ test "a --change can go back to the --zone offset, and be typed first" with scen
     ) == CommandResult {}
     chart = read_file("both.svg") else panic("not saved")
     expect chart.contains(">Thu 2027-04-01: tour from 23:00 to 02:00 (3 h)<")
+  })
+}
+
+test "a --step that isn't whole minutes dividing an hour is refused" with scenarios {
+  step = each("45m", "2h", "0m", "-30m", "90s", "30s", "30", "often", "99999999999999999999h")
+  with_tool(() => {
+    expect_refusal(
+      "{inari} {new_moon} --step {step}",
+      "--step has to be whole minutes that divide an hour, like 15m",
+    )
   })
 }
 

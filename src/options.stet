@@ -4,7 +4,7 @@ import time { Date }
 import ./clocks { Change, WallClock }
 import ./season { Request }
 import ./sky { Latitude, Longitude, Place }
-import ./windows { Hours, Terms }
+import ./windows { Hours, Step, Terms }
 
 type Depth = F64 where 0.0 <= it <= 90.0, "has to be from 0 to 90"
 type Percent = F64 where 0.0 <= it <= 100.0, "has to be from 0 to 100"
@@ -31,6 +31,8 @@ pub data Options {
   longest: TourLength?,  // the length of a full tour, like 2h30m (3h by default)
   // the shortest tour worth running (1h by default)
   shortest: TourLength?,
+  // start and end tours on multiples of this, which has to divide an hour
+  step: Step = Step { minutes: 1 },
   title: Text = "A Season of Dark Hours",  // the heading
   out: cli.File?,                          // where to save the chart, in place of printing it
 }
@@ -51,6 +53,7 @@ pub Options is cli.Cli {
   moonlight as "--moonlight PERCENT"
   longest as "--longest LENGTH"
   shortest as "--shortest LENGTH"
+  step as "--step LENGTH"
   title as "--title TEXT"
   out as "-o --out FILE"
 }
@@ -71,6 +74,7 @@ pub fn Options.request(self) -> Request {
   // So are the limits, neither looser nor stricter. The percentage is only off by rounding.
   claim if succeeds {
     result.terms.hours == @hours
+      and result.terms.step == @step
       and -result.terms.max_sun_height == @sun_below
       and (result.terms.max_moonlight * 100.0 - @moonlight).abs() <= 1e-12
   }
@@ -97,6 +101,7 @@ pub fn Options.request(self) -> Request {
       max_moonlight: @moonlight / 100.0,
       shortest: shortest / 1m,
       longest: longest / 1m,
+      step: @step,
     },
   }
 }

@@ -25,6 +25,7 @@ test "a request has the guide's place, dates and clock, and the default terms" {
     max_moonlight: 0.1,
     shortest: 60,
     longest: 180,
+    step: Step { minutes: 1 },
   }
 }
 

@@ -4,7 +4,7 @@ import ./clocks { Change, Offset, WallClock }
 import ./contours { Point }
 import ./season { Request }
 import ./sky { Place }
-import ./windows { Hours, Terms }
+import ./windows { Hours, Step, Terms }
 
 pub fn day(text: Str) -> Date { Date.parse(text) else panic("not a date") }
 pub fn hours(text: Str) -> Hours { Hours.read(text) else panic("not hours") }
@@ -26,6 +26,7 @@ pub fn inari(first: Str, last: Str) -> Request {
       max_moonlight: 0.1,
       shortest: 60,
       longest: 180,
+      step: Step { minutes: 1 },
     },
   }
 }

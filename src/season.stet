@@ -74,6 +74,12 @@ fn plan_night(request: Request, date: Date) -> Night {
     }
   }
 
+  // The guide never has to round a tour's times by hand.
+  claim if result.outcome is :tour(window) {
+    windows.is_on_step(request.terms.step, result.timeline.readings[window.start])
+      and windows.is_on_step(request.terms.step, result.timeline.readings[window.end - 1] + 1)
+  }
+
   proof margin_is_safe(request.terms.max_sun_height)
   timeline = request.clock.night_of(date)
   outcome = windows.choose(observe(request.place, timeline), request.terms)

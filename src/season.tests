@@ -2,7 +2,7 @@ import time { TimeOfDay }
 import tzdata
 import zone as zones { LocalTime }
 import ./samples { day, hours, inari }
-import ./windows { Hours, Reason }
+import ./windows { Hours, Reason, Step }
 
 // Returns the first and last minutes of the first night's window, by the clock.
 fn first_tour(request: Request) -> Text? {
@@ -38,6 +38,7 @@ fn any_light(date: Str, working: Str) -> Request {
     max_moonlight: 1.0,
     shortest: 60,
     longest: 60,
+    step: Step { minutes: 1 },
   }
 
   Request { ..inari(date, date), terms }
@@ -81,6 +82,7 @@ test "a window's length is real time when the clock changes" {
     max_moonlight: 1.0,
     shortest: 60,
     longest: 600,
+    step: Step { minutes: 1 },
   }
 
   :tour(window) = plan(request)[0].outcome else panic("no window")
@@ -118,7 +120,7 @@ data Outing {
 
 fn rules_of(name: Str) -> zones.Zone { tzdata.load(name) else panic("no such zone") }
 
-fn Outing.request(self, shortest: Int, longest: Int) -> Request {
+fn Outing.request(self, shortest: Int, longest: Int, step: Int = 1) -> Request {
   rules = rules_of(@zone.id)
   var around = day("2026-01-01").start_of_day() + 24h * Int(@days)
   if @is_at_change { around = rules.next_change(around) else panic("no change") }
@@ -130,6 +132,7 @@ fn Outing.request(self, shortest: Int, longest: Int) -> Request {
     max_moonlight: F64(@percent) / 100.0,
     shortest,
     longest,
+    step: Step { minutes: step },
   }
 
   Request { place, clock: WallClock(@zone.id), first: date, last: date, terms }
@@ -180,6 +183,11 @@ fn light_if_usable(request: Request, rules: zones.Zone, start: Moment) -> F64? {
   moon + F64(0.5).pow(-10.0 - sun) + (90.0 + sun) / 50_000.0
 }
 
+// Whether `instant` is a round time, on the clock as it's set at `set_at`.
+fn is_round(step: Step, rules: zones.Zone, instant: Moment, set_at: Moment) -> Bool {
+  time.time_of_day(instant + 1s * rules.offset_at(set_at).seconds).minute % step.minutes == 0
+}
+
 // Returns the longest tour that could start at each minute of a night.
 fn possible_tours(request: Request, date: Date) -> List<Tour> {
   rules = rules_of(request.clock.name)
@@ -193,12 +201,17 @@ fn possible_tours(request: Request, date: Date) -> List<Tour> {
   var tours = List<Tour>()
   for at in 0..lights.size {
     var tour = Tour { start: first + 1m * at, minutes: 0, light: 0.0 }
+    if not is_round(request.terms.step, rules, tour.start, tour.start) { continue }
+
+    var longest: Tour? = none
     for light in lights[at..].first_items(request.terms.longest) {
       tour.light += light else break
       tour.minutes += 1
+      end = tour.start + 1m * tour.minutes
+      if is_round(request.terms.step, rules, end, end - 1m) { longest = tour }
     }
 
-    if tour.minutes >= request.terms.shortest { tours.push(tour) }
+    if longest is some(found) and found.minutes >= request.terms.shortest { tours.push(found) }
   }
 
   tours
@@ -207,11 +220,18 @@ fn possible_tours(request: Request, date: Date) -> List<Tour> {
 // Lifts the limits, and puts them back one by one until no tour is left.
 fn reason_for(request: Request, date: Date) -> Reason {
   var eased = copy request
-  eased.terms = Terms { ..request.terms, max_sun_height: 999.0, max_moonlight: 999.0 }
+  eased.terms = Terms {
+    ..request.terms,
+    max_sun_height: 999.0,
+    max_moonlight: 999.0,
+    step: Step { minutes: 1 },
+  }
+
   if possible_tours(eased, date).is_empty() { return :hours }
   eased.terms.max_sun_height = request.terms.max_sun_height
   if possible_tours(eased, date).is_empty() { return :twilight }
-  :moon
+  eased.terms.max_moonlight = request.terms.max_moonlight
+  if possible_tours(eased, date).is_empty() { :moon } else { :step }
 }
 
 fn expect_best_tour(request: Request, night: Night) {
@@ -240,11 +260,42 @@ test "anywhere, a night has the best window that the sky allows" (
   expect_best_tour(request, plan(request)[0])
 }
 
+const steps = [2, 3, 4, 5, 6, 10, 12, 15, 20, 30, 60]
+
+test "anywhere, a night has the best window on the step" (
+  outing: Outing,
+  least: u8,
+  more: u8,
+  choice: u8,
+) {
+  shortest = Int(least) + 1
+  request = outing.request(shortest, shortest + Int(more), steps[Int(choice) % steps.size])
+  expect_best_tour(request, plan(request)[0])
+}
+
+// Lord Howe's clock goes from 02:00 to 02:30 in October, and from 02:00 to 01:30 in April.
+test "at a clock change, a tour ends on the old clock's step, and starts on the new one's" {
+  (date, working, tour) = each(
+    ("2027-10-02", "23:50-02:45", "00:00 01:59"),
+    ("2027-10-02", "01:50-04:10", "03:00 03:59"),
+    ("2027-04-03", "00:50-01:59", "none"),
+    ("2027-04-03", "01:10-04:10", "02:00 03:59"),
+  )
+  var request = any_light(date, working)
+  request.place = Place { latitude: -31.55, longitude: 159.08 }
+  request.clock = WallClock("Australia/Lord_Howe")
+  request.terms.longest = 300
+  request.terms.step = Step { minutes: 60 }
+  expect (first_tour(request) else "none") == tour
+  expect_best_tour(request, plan(request)[0])
+}
+
 // Generated nights are seldom the close calls, which these months at the season's ends are full of.
 test "in Lapland, each night has the best window that the sky allows" {
   (first, last) = each(("2026-08-24", "2026-09-24"), ("2027-03-16", "2027-04-16"))
   var request = inari(first, last)
   request.terms.max_moonlight = each(0.0, 0.1, 1.0)
+  request.terms.step = Step { minutes: each(1, 30) }
   nights = plan(request)
   for night in nights { expect_best_tour(request, night) }
 

@@ -1,4 +1,5 @@
 // Chooses a night's best tour window, or says why it has none, from what is known of its minutes.
+import time
 import ./clocks { day_minutes }
 
 type ClockTime = Int where 0 <= it < day_minutes
@@ -35,6 +36,26 @@ pub fn Hours.covers(self, reading: Int) -> Bool {
 // A length in minutes.
 pub type Length = Int where it >= 1
 
+// A tour starts and ends when the clock's minutes past the hour are a multiple of this.
+pub data Step { minutes: Length } where 60 % minutes == 0
+
+pub Step is Shown {
+  fn text(self) -> Text { "{@minutes}m" }
+}
+
+pub Step is FromText {
+  misfit = "has to be whole minutes that divide an hour, like 15m"
+
+  fn read(text: Str) -> Step? {
+    length = try time.parse_duration(text)
+    minutes = try Length.of(length / 1m)
+    if length == 1m * minutes and 60 % minutes == 0 { Step { minutes } } else { none }
+  }
+}
+
+// `reading` is in minutes after noon, which is on every step.
+fn Step.lands_on(self, reading: Int) -> Bool { reading % @minutes == 0 }
+
 // What a window has to meet.
 pub data Terms {
   hours: Hours,
@@ -42,6 +63,7 @@ pub data Terms {
   max_moonlight: F64,
   shortest: Length,
   longest: Length,
+  step: Step,
 } where shortest <= longest
 
 // The sky's whole brightness, in millionths of a full moon's. It's an integer so that sums are
@@ -60,7 +82,7 @@ pub data Minute {
 pub data Window { start: Size, end: Size } where start < end
 
 // Why a night has no tour. It gets the first of these that applies, and the guide sees its name.
-pub type Reason = hours | twilight | moon
+pub type Reason = hours | twilight | moon | step
 
 pub type Outcome = tour(Window) | no_tour(Reason)
 
@@ -97,9 +119,15 @@ fn best_window(minutes: [Minute], terms: Terms) -> Window? {
       continue
     }
 
+    // A tour ends at the time that its last minute runs up to, even if the clock then changes.
+    if not terms.step.lands_on(minute.reading + 1) { continue }
+
     // Of the windows that end with this minute, only the longest can be the best.
     end = at + 1
-    length = min(end - run_start, terms.longest)
+    earliest = max(run_start, end - terms.longest)
+    wait =
+      minutes[earliest..end].find_where(first => terms.step.lands_on(first.reading)) else continue
+    length = end - earliest - wait
     if length < terms.shortest or length < best_length { continue }
     glow = total_glow(minutes[end - length..end])
     if length > best_length or glow < best_glow {
@@ -135,7 +163,10 @@ pub fn choose(minutes: [Minute], terms: Terms) -> Outcome {
     terms.hours.covers(minute.reading) and minute.sun_height <= terms.max_sun_height
   })
 
-  :no_tour(if fits_sun { :moon } else { :twilight })
+  if not fits_sun { return :no_tour(:twilight) }
+
+  fits_moon = has_run(minutes, terms.shortest, minute => terms.allows(minute))
+  :no_tour(if fits_moon { :step } else { :moon })
 }
 
 // The rest of this file states the rules for the claims, apart from the code that follows them.
@@ -158,10 +189,17 @@ spec fn is_usable(terms: Terms, minute: Minute) -> Bool {
   is_dark_enough(terms, minute) and is_at_work(terms.hours, minute.reading)
 }
 
+pub spec fn is_on_step(step: Step, reading: Int) -> Bool {
+  past_the_hour = reading.floor_mod(60)
+  past_the_hour % step.minutes == 0
+}
+
 // A tour could run from `start` to `end`.
 spec fn is_suitable(start: Int, end: Int, minutes: [Minute], terms: Terms) -> Bool {
   0 <= start < end <= minutes.size
     and terms.shortest <= end - start <= terms.longest
+    and is_on_step(terms.step, minutes[start].reading)
+    and is_on_step(terms.step, minutes[end - 1].reading + 1)
     and every i in start..end { is_usable(terms, minutes[i]) }
 }
 
@@ -202,7 +240,7 @@ spec fn is_best(choice: Window?, minutes: [Minute], terms: Terms) -> Bool {
 }
 
 // In these three, the shortest tour fits the working hours, then the sun's limit too, and then the
-// moonlight's as well. Where it doesn't, no longer one can.
+// moonlight's as well, whatever the step. Where it doesn't, no longer one can.
 spec fn fits_the_hours(minutes: [Minute], terms: Terms) -> Bool {
   any start in 0..=minutes.size - terms.shortest {
     every i in start..start + terms.shortest { is_at_work(terms.hours, minutes[i].reading) }
@@ -228,6 +266,7 @@ spec fn is_first_reason(reason: Reason, minutes: [Minute], terms: Terms) -> Bool
     :hours => not fits_the_hours(minutes, terms)
     :twilight => fits_the_hours(minutes, terms) and not fits_the_sun(minutes, terms)
     :moon => fits_the_sun(minutes, terms) and not fits_the_moon(minutes, terms)
+    :step => fits_the_moon(minutes, terms) and terms.step.minutes > 1
   }
 }
 

@@ -1,7 +1,19 @@
 import ./samples { hours }
 
-fn terms(working: Str = "12:00-12:00", shortest: Length = 2, longest: Length = 3) -> Terms {
-  Terms { hours: hours(working), max_sun_height: -12.0, max_moonlight: 0.1, shortest, longest }
+fn terms(
+  working: Str = "12:00-12:00",
+  shortest: Length = 2,
+  longest: Length = 3,
+  step: Length = 1,
+) -> Terms {
+  Terms {
+    hours: hours(working),
+    max_sun_height: -12.0,
+    max_moonlight: 0.1,
+    shortest,
+    longest,
+    step: Step { minutes: step },
+  }
 }
 
 // Each character is a minute from noon on. S has too much sun and M too much moon. A digit is a
@@ -39,6 +51,26 @@ test "a night without a tour gets the first reason that applies" {
 
 test "working hours in two parts don't add up to a tour" {
   expect choose(night("000"), terms("12:02-12:01")) == :no_tour(:hours)
+}
+
+test "of the windows on the step, the longest wins, then the darkest, then the first" {
+  by_twos = terms(longest: 5, step: 2)
+  expect best_window(night("S0000S9999"), by_twos) == Window { start: 6, end: 10 }
+  expect best_window(night("900001199"), by_twos) == Window { start: 2, end: 6 }
+  expect best_window(night("S111S0110"), by_twos) == Window { start: 2, end: 4 }
+}
+
+test "the step is only the reason if a tour would fit without it" {
+  expect choose(night("S00S"), terms(step: 2)) == :no_tour(:step)
+  expect choose(night("000000"), terms(shortest: 3, step: 2)) == :no_tour(:step)
+  expect choose(night("0000"), terms("12:01-12:03", step: 2)) == :no_tour(:step)
+  expect choose(night("S0MS"), terms("12:01-12:03", step: 2)) == :no_tour(:moon)
+}
+
+test "a step is whole minutes that divide an hour" {
+  accepted = List.filled_by(200, i => i - 70).filter_map(minutes => Step.read("{minutes}m"))
+  expect accepted.map(step => step.minutes) == [1, 2, 3, 4, 5, 6, 10, 12, 15, 20, 30, 60]
+  expect Step.read(each("0.5h", "1800s")) == Step { minutes: 30 }
 }
 
 test "a window stops at both ends of the working hours" {
