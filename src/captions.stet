@@ -13,10 +13,14 @@ fn place_text(place: Place) -> Text {
     + "{place.longitude.abs().round_to(4)}°{if place.longitude < 0.0 { "W" } else { "E" }}"
 }
 
+fn count_off(nights: [Night]) -> Int { nights.count(night => night.outcome is :no_tour(:off)) }
+
 pub fn heading(title: Str, request: Request, nights: [Night]) -> Html {
   marked = nights.count(night => night.outcome is :tour(_))
+  off = count_off(nights)
   facts = "{place_text(request.place)} · {request.first} to {request.last} · clock: "
     + "{request.clock.name} · a tour fits on {marked} of {nights.size.with_noun("night", "nights")}"
+    + if off > 0 { " · {off} off" } else { "" }
   left = F64(layout.left)
   "{label("title", left, 38.0, title)}{label("facts", left, 61.0, facts)}"
 }
@@ -89,8 +93,14 @@ fn marks_legend(left: Int) -> Html {
     """
 }
 
-pub fn legend(terms: Terms) -> Html {
+fn off_legend(left: Int) -> Html {
+  sign = columns.off_sign(F64(left + 3), swatch_y, swatch_y + swatch_height)
+  "{sign}\n{caption(left, "Night off")}"
+}
+
+pub fn legend(terms: Terms, nights: [Night]) -> Html {
   left = layout.left
   rule = label("facts", F64(left), F64(caption_y + 28), terms_text(terms))
-  "{sun_legend(left)}{moon_legend(left + 460)}{marks_legend(left + 780)}{rule}"
+  off: Html = if count_off(nights) > 0 { off_legend(left + 1096) } else { "" }
+  "{sun_legend(left)}{moon_legend(left + 460)}{marks_legend(left + 780)}{off}{rule}"
 }

@@ -2,7 +2,7 @@ import time
 import zone
 import ./clocks { Change, WallClock }
 import ./contours { Point }
-import ./samples { attribute, day, hours, inari, number, outlines_of, winding }
+import ./samples { attribute, day, hours, inari, nights_off, number, outlines_of, winding }
 import ./season { Night }
 import ./windows { Window }
 
@@ -240,4 +240,37 @@ test "a tour of any length is marked at its tooltip's times, and counted in the 
   }
 
   expect 0 < tours < 12 and svg.contains("a tour fits on {tours} of 12 nights")
+}
+
+test "a night off has a sign down its own column, which the legend and the heading explain" {
+  request = Request { ..inari("2026-12-19", "2026-12-28"), off: nights_off("Mon") }
+  svg = draw(request, "Inari")
+  for position, group in night_groups(svg) {
+    signs = group.split('<').filter(tag => attribute(tag, "class") == "off")
+    if position is not 2 | 9 {
+      expect signs.is_empty()
+      continue
+    }
+
+    [sign] = signs else panic("not one sign")
+    [column] = rectangles(group, "column") else panic("not one column")
+    middle = column.x + column.width / 2.0
+    expect ["x1", "x2", "y1", "y2"].map(name => number(sign, name))
+      == [middle, middle, 136.0, 856.0]
+    expect rectangles(group, "window").is_empty() and tooltip_of(group).ends_with(": no tour (off)")
+  }
+
+  expect svg.contains("no tour (moon)") and svg.contains(" of 10 nights · 2 off<")
+  expect svg.count(`class="off"`) == 3 and svg.contains(">Night off<")
+}
+
+test "nights off leave the shading as it is, and change nothing if they're outside the chart" {
+  request = inari("2026-11-01", "2026-11-04")
+  plain = draw(request, "Inari")
+  expect not plain.contains("off")
+  expect draw(Request { ..request, off: nights_off("Fri 2026-10-31") }, "Inari") == plain
+
+  all_off = draw(Request { ..request, off: nights_off("2026-11-01..2026-11-04") }, "Inari")
+  expect all_off.cut_text(`<g class="night">`).0 == plain.cut_text(`<g class="night">`).0
+  expect all_off.contains("a tour fits on 0 of 4 nights · 4 off<")
 }

@@ -50,6 +50,14 @@ fn box(class: Str, x: F64, width: F64, stretch: Stretch) -> Html {
     """
 }
 
+// The sign of a night off is a dashed line down its column, which lets the shading show. Its look
+// isn't in style.html, since a chart with no night off carries nothing of it.
+pub fn off_sign(x: F64, top: Int, bottom: Int) -> Html {
+  """
+    <line class="off" x1="{x}" y1="{top}" x2="{x}" y2="{bottom}" stroke="#e14fff" stroke-width="2" stroke-dasharray="5 4"/>
+    """
+}
+
 fn tour_text(night: Night, window: Window, clock: WallClock) -> Text {
   timeline = night.timeline
   var start = after_noon_text(timeline.readings[window.start])
@@ -87,6 +95,9 @@ pub fn draw(page: Layout, position: Int, night: Night, clock: WallClock) -> Html
     }
   }
 
+  // Every night off has the sign, and no other night does.
+  claim off_sign.calls.size == if night.outcome is :no_tour(:off) { 1 } else { 0 }
+
   left = F64(page.column_left(position))
   width = F64(page.column_width)
   var parts: List<Html> = [box("column", left, width, Stretch { from: 0, to: day_minutes })]
@@ -101,6 +112,10 @@ pub fn draw(page: Layout, position: Int, night: Night, clock: WallClock) -> Html
     for stretch in stretches(night.timeline.readings[window.start..window.end]) {
       parts.push(box("window", left + (width - mark_width) / 2.0, mark_width, stretch))
     }
+  }
+
+  if night.outcome is :no_tour(:off) {
+    parts.push(off_sign(left + width / 2.0, layout.top, layout.bottom))
   }
 
   "<g class=\"night\"><title>{tooltip(night, clock)}</title>{parts}</g>\n"

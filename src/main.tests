@@ -160,6 +160,28 @@ test "a --step that isn't whole minutes dividing an hour is refused" with scenar
   })
 }
 
+test "a chart has round times and a night off" with scenarios {
+  week = "--from 2026-11-01 --to 2026-11-04 --step 30m --longest 2h45m --off Mon"
+  with_tool(() => {
+    expect run_command("{inari} {week} -o week.svg") == CommandResult {}
+    chart = read_file("week.svg") else panic("not saved")
+    expect chart.count(`class="column"`) == 4
+    expect chart.contains("a tour fits on 3 of 4 nights · 1 off<")
+    expect chart.contains(">Sun 2026-11-01: tour from 18:30 to 21:00 (2 h 30 min)<")
+    expect chart.contains(">Mon 2026-11-02: no tour (off)<")
+  })
+}
+
+test "an --off that isn't a weekday, a date or a forward range is refused" with scenarios {
+  when = each("Monday", "2026-12-32", "2026-12-26..2026-12-24")
+  with_tool(() => {
+    expect_refusal(
+      "{inari} {new_moon} --off Tue --off {when}",
+      "--off has to be a weekday (Mon to Sun), a date, or a forward range like 2026-12-24..2026-12-26",
+    )
+  })
+}
+
 const too_many_nights = "--to is too long after --from: a chart has at most 3660 nights"
 
 // test/run.sh draws the 3,660 nights that end a day sooner.

@@ -4,6 +4,7 @@ import time { Date }
 import ./clocks { Change, WallClock }
 import ./season { Request }
 import ./sky { Latitude, Longitude, Place }
+import ./time_off { TimeOff }
 import ./windows { Hours, Step, Terms }
 
 type Depth = F64 where 0.0 <= it <= 90.0, "has to be from 0 to 90"
@@ -33,8 +34,9 @@ pub data Options {
   shortest: TourLength?,
   // start and end tours on multiples of this, which has to divide an hour
   step: Step = Step { minutes: 1 },
+  off: List<TimeOff>,  // nights off: a weekday (Mon to Sun), a date, or 2026-12-24..2026-12-26
   title: Text = "A Season of Dark Hours",  // the heading
-  out: cli.File?,                          // where to save the chart, in place of printing it
+  out: cli.File?,  // where to save the chart, in place of printing it
 }
   where first.day_number() <= last.day_number(), "--to is before --from",
     (shortest else 0s) <= (longest else default_longest), "--shortest is longer than --longest",
@@ -54,6 +56,7 @@ pub Options is cli.Cli {
   longest as "--longest LENGTH"
   shortest as "--shortest LENGTH"
   step as "--step LENGTH"
+  off as "--off WHEN"
   title as "--title TEXT"
   out as "-o --out FILE"
 }
@@ -62,12 +65,13 @@ pub fn Options.request(self) -> Request {
   // A request is only refused if its clock is. Which clocks those are is only tested.
   claim succeeds == (WallClock(@zone, @changes) returns _)
 
-  // The place, the dates and the clock are the guide's.
+  // The place, the dates, the nights off and the clock are the guide's.
   claim if succeeds {
     result.place.latitude == @latitude
       and result.place.longitude == @longitude
       and result.first == @first
       and result.last == @last
+      and result.off == @off
       and identical(result.clock, WallClock(@zone, @changes))
   }
 
@@ -95,6 +99,7 @@ pub fn Options.request(self) -> Request {
     clock: WallClock(@zone, @changes),
     first: @first,
     last: @last,
+    off: @off,
     terms: Terms {
       hours: @hours,
       max_sun_height: -@sun_below,

@@ -9,6 +9,7 @@ fn southern_winter() -> Options {
     last: day("2027-08-31"),
     zone: "-03:00",
     changes: [],
+    off: [],
     longest: none,
     shortest: none,
     out: none,

@@ -4,10 +4,15 @@ import ./clocks { Change, Offset, WallClock }
 import ./contours { Point }
 import ./season { Request }
 import ./sky { Place }
+import ./time_off { TimeOff }
 import ./windows { Hours, Step, Terms }
 
 pub fn day(text: Str) -> Date { Date.parse(text) else panic("not a date") }
 pub fn hours(text: Str) -> Hours { Hours.read(text) else panic("not hours") }
+
+pub fn nights_off(typed: Str) -> List<TimeOff> {
+  typed.words().map(word => TimeOff.read(word) else panic("not time off"))
+}
 
 // Returns a clock that goes from `before` to the offset of `change`, even if they're the same.
 pub fn clock_through(before: Offset, change: Change) -> WallClock {

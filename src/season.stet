@@ -2,11 +2,18 @@
 import time { Date }
 import ./clocks { Timeline, WallClock }
 import ./sky { Place, Sky }
+import ./time_off { TimeOff }
 import ./windows { Glow, Minute, Outcome, Terms }
 
 // `first` and `last` are the dates on which the first and last nights begin.
-pub data Request { place: Place, clock: WallClock, first: Date, last: Date, terms: Terms }
-  where first.day_number() <= last.day_number()
+pub data Request {
+  place: Place,
+  clock: WallClock,
+  first: Date,
+  last: Date,
+  terms: Terms,
+  off: List<TimeOff> = [],
+} where first.day_number() <= last.day_number()
 
 pub data Night { date: Date, timeline: Timeline, outcome: Outcome }
 
@@ -58,7 +65,13 @@ fn observe(place: Place, timeline: Timeline) -> List<Minute> {
 fn plan_night(request: Request, date: Date) -> Night {
   claim result.date == date
   claim result.timeline == request.clock.night_of(date)
-  claim windows.is_right(result.outcome, observe(request.place, result.timeline), request.terms)
+
+  // A night off never has a tour. Any other night's outcome goes by its own sky and the terms.
+  claim if time_off.is_named(date, request.off) {
+    result.outcome is :no_tour(:off)
+  } else {
+    windows.is_right(result.outcome, observe(request.place, result.timeline), request.terms)
+  }
 
   // The guide is never sent out at a time that the clock puts outside the working hours.
   claim if result.outcome is :tour(window) {
@@ -82,6 +95,7 @@ fn plan_night(request: Request, date: Date) -> Night {
 
   proof margin_is_safe(request.terms.max_sun_height)
   timeline = request.clock.night_of(date)
+  if time_off.is_off(date, request.off) { return Night { date, timeline, outcome: :no_tour(:off) } }
   outcome = windows.choose(observe(request.place, timeline), request.terms)
   Night { date, timeline, outcome }
 }

@@ -1,7 +1,7 @@
 import time { TimeOfDay }
 import tzdata
 import zone as zones { LocalTime }
-import ./samples { day, hours, inari }
+import ./samples { day, hours, inari, nights_off }
 import ./windows { Hours, Reason, Step }
 
 // Returns the first and last minutes of the first night's window, by the clock.
@@ -93,6 +93,19 @@ test "a window's length is real time when the clock changes" {
 test "the first and last dates of the calendar have nights" {
   date = each("0000-01-01", "9999-12-31")
   expect plan(inari(date, date))[0].timeline.readings.size == 1440
+}
+
+// The 8th is a Tuesday, and the tours around it run past midnight. The 23rd has a full moon.
+test "a night off has no tour, whatever its sky, and changes no other night" {
+  request = inari("2026-12-07", "2026-12-24")
+  working = plan(request)
+  for at, night in plan(Request { ..request, off: nights_off("Tue 2026-12-23") }) {
+    if night.date.day is 8 | 15 | 22 | 23 {
+      expect night == Night { ..working[at], outcome: :no_tour(:off) }
+    } else {
+      expect night == working[at]
+    }
+  }
 }
 
 type Degrees = Int where -90 <= it <= 90

@@ -82,7 +82,7 @@ pub data Minute {
 pub data Window { start: Size, end: Size } where start < end
 
 // Why a night has no tour. It gets the first of these that applies, and the guide sees its name.
-pub type Reason = hours | twilight | moon | step
+pub type Reason = off | hours | twilight | moon | step
 
 pub type Outcome = tour(Window) | no_tour(Reason)
 
@@ -263,6 +263,7 @@ spec fn fits_the_moon(minutes: [Minute], terms: Terms) -> Bool {
 
 spec fn is_first_reason(reason: Reason, minutes: [Minute], terms: Terms) -> Bool {
   match reason {
+    :off => false  // That goes by the date, and never by the minutes.
     :hours => not fits_the_hours(minutes, terms)
     :twilight => fits_the_hours(minutes, terms) and not fits_the_sun(minutes, terms)
     :moon => fits_the_sun(minutes, terms) and not fits_the_moon(minutes, terms)
