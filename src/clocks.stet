@@ -175,6 +175,9 @@ pub fn Timeline.minute_reaching(self, reading: Int) -> Int {
   @start + (@readings.find_where(shown => shown >= reading) else @readings.size)
 }
 
+// A time on the clock, in minutes after a night's noon, and the offset that the clock has then.
+pub data ShownTime { reading: Int, offset: Offset }
+
 // The clock reaches `from` and is set to `to`. Both are in minutes after noon.
 pub data Jump { from: Int, to: Int }
 

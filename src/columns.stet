@@ -1,6 +1,5 @@
 // Draws each night's column, with the mark for its window and a tooltip that has the exact times.
 import markup
-import zone
 import ./clocks { WallClock, after_noon_text, day_minutes }
 import ./layout { Layout }
 import ./season { Night }
@@ -59,13 +58,13 @@ pub fn off_sign(x: F64, top: Int, bottom: Int) -> Html {
 }
 
 fn tour_text(night: Night, window: Window, clock: WallClock) -> Text {
-  timeline = night.timeline
-  var start = after_noon_text(timeline.readings[window.start])
-  var end = after_noon_text(timeline.readings[window.end - 1] + 1)
-  if not timeline.jumps().is_empty() {
+  (from, to) = night.times_of(window, clock)
+  var start = after_noon_text(from.reading)
+  var end = after_noon_text(to.reading)
+  if not night.timeline.jumps().is_empty() {
     // On such a night a time alone could mean either of two moments.
-    start += " UTC{clocks.offset_text(clock.offset_at(timeline.start + window.start))}"
-    end += " UTC{clocks.offset_text(clock.offset_at(timeline.start + window.end - 1))}"
+    start += " UTC{clocks.offset_text(from.offset)}"
+    end += " UTC{clocks.offset_text(to.offset)}"
   }
 
   "tour from {start} to {end} ({length_text(window.end - window.start)})"
@@ -77,7 +76,7 @@ fn tooltip(night: Night, clock: WallClock) -> Text {
     :no_tour(reason) => "no tour ({reason.name})"
   }
 
-  var text = "{zone.format("%a", night.date.start_of_day())} {night.date}: {tour}"
+  var text = "{night.weekday_text()} {night.date}: {tour}"
   for jump in night.timeline.jumps() {
     text += "; the clock goes from {after_noon_text(jump.from)} to {after_noon_text(jump.to)}"
   }

@@ -4,10 +4,16 @@ import io
 import ./chart
 import ./options { Options }
 import ./season
+import ./timetable
 
 // A chart is only drawn for the request that the command line stands for.
 claim before chart.draw(drawn, _) {
   any cli.read<Options>(_, _, _, _, _) returned typed { identical(drawn, typed.request()) }
+}
+
+// The same goes for a list.
+claim before timetable.write(listed) {
+  any cli.read<Options>(_, _, _, _, _) returned typed { identical(listed, typed.request()) }
 }
 
 // The computer is never set to work on a season of more than about ten years.
@@ -18,8 +24,8 @@ claim before season.plan(planned) {
 fn main() -> u8 {
   given = cli.read<Options>("dark-hours") catch e { return cli.report(e) }
   request = given.request() catch e { return cli.report(cli.invalid("dark-hours", e.message())) }
-  svg = chart.draw(request, given.title)
-  io.save_or_print(given.out?.path(), add => add(svg)) catch e {
+  text = if given.list { timetable.write(request) } else { chart.draw(request, given.title) }
+  io.save_or_print(given.out?.path(), add => add(text)) catch e {
     return io.report(1, "dark-hours: {e}")
   }
 

@@ -35,8 +35,9 @@ pub data Options {
   // start and end tours on multiples of this, which has to divide an hour
   step: Step = Step { minutes: 1 },
   off: List<TimeOff>,  // nights off: a weekday (Mon to Sun), a date, or 2026-12-24..2026-12-26
-  title: Text = "A Season of Dark Hours",  // the heading
-  out: cli.File?,  // where to save the chart, in place of printing it
+  list: Bool,  // in place of the chart, give a CSV timetable with a line for each night
+  title: Text = "A Season of Dark Hours",  // the chart's heading
+  out: cli.File?,  // where to save the chart or the list, in place of printing it
 }
   where first.day_number() <= last.day_number(), "--to is before --from",
     (shortest else 0s) <= (longest else default_longest), "--shortest is longer than --longest",
@@ -57,6 +58,7 @@ pub Options is cli.Cli {
   shortest as "--shortest LENGTH"
   step as "--step LENGTH"
   off as "--off WHEN"
+  list as "--list"
   title as "--title TEXT"
   out as "-o --out FILE"
 }

@@ -1,9 +1,10 @@
 // Works out each night of a season, and its best tour window.
 import time { Date }
-import ./clocks { Timeline, WallClock }
+import zone
+import ./clocks { ShownTime, Timeline, WallClock }
 import ./sky { Place, Sky }
 import ./time_off { TimeOff }
-import ./windows { Glow, Minute, Outcome, Terms }
+import ./windows { Glow, Minute, Outcome, Terms, Window }
 
 // `first` and `last` are the dates on which the first and last nights begin.
 pub data Request {
@@ -16,6 +17,24 @@ pub data Request {
 } where first.day_number() <= last.day_number()
 
 pub data Night { date: Date, timeline: Timeline, outcome: Outcome }
+
+pub fn Night.weekday_text(self) -> Text { zone.format("%a", @date.start_of_day()) }
+
+// Returns a tour's start and end, on the clock as it's set in the tour's first and last minutes.
+pub fn Night.times_of(self, window: Window, clock: WallClock) -> (ShownTime, ShownTime) {
+  (first, last) = (window.start, window.end - 1)
+  start = ShownTime {
+    reading: @timeline.readings[first],
+    offset: clock.offset_at(@timeline.start + first),
+  }
+
+  end = ShownTime {
+    reading: @timeline.readings[last] + 1,
+    offset: clock.offset_at(@timeline.start + last),
+  }
+
+  (start, end)
+}
 
 // The sky is only worked out on the minute, so the sun and the moon are taken to be this many
 // degrees higher. That covers a peak within the minute, and most of the error of the series.

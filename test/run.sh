@@ -48,6 +48,27 @@ check pole.svg 2026-01-01 2030-12-31 some
 "$PROGRAM" $inari --from 2026-09-01 --to 2036-09-07 > longest.svg
 check longest.svg 2026-09-01 2036-09-07 some
 
+# So has the longest list, whose tours are round, as long as it says, and never on a night off.
+"$PROGRAM" $inari --from 2026-09-01 --to 2036-09-07 --step 30m --off Mon --list > longest.csv
+python3 - <<'END'
+import csv
+from datetime import date, datetime, timedelta
+
+rows = list(csv.DictReader(open("longest.csv")))
+assert len(rows) == 3660 and any(row["start"] for row in rows)
+for position, row in enumerate(rows):
+    night = date(2026, 9, 1) + timedelta(position)
+    assert (row["night"], row["day"]) == (str(night), night.strftime("%a")), row
+    assert (row["reason"] == "off") == (row["day"] == "Mon"), row
+    if row["reason"]:
+        assert row["start"] == row["end"] == row["minutes"] == "", row
+    else:
+        start, end = datetime.fromisoformat(row["start"]), datetime.fromisoformat(row["end"])
+        assert start.minute % 30 == end.minute % 30 == 0, row
+        assert end - start == timedelta(minutes=int(row["minutes"])), row
+        assert (start - timedelta(hours=12)).date() == night, row
+END
+
 code=0
 "$PROGRAM" $inari --from 2027-01-02 --to 2027-01-01 -o never.svg 2> error || code=$?
 test "$code" = 2

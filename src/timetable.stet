@@ -1,0 +1,36 @@
+// Writes the plan as CSV. No field can hold a comma, a quote or a line break, so none is quoted.
+import time { Date }
+import ./clocks { ShownTime, WallClock, day_minutes }
+import ./season { Night, Request }
+
+// A Date stops at the year 9999, and that year's last night still has a morning.
+fn next_date_text(date: Date) -> Text {
+  if date.plus_days(1) is some(next) { "{next}" } else { "10000-01-01" }
+}
+
+fn time_text(evening: Date, shown: ShownTime) -> Text {
+  date = if shown.reading < day_minutes / 2 { "{evening}" } else { next_date_text(evening) }
+  "{date}T{clocks.after_noon_text(shown.reading)}{clocks.offset_text(shown.offset)}"
+}
+
+fn row(night: Night, clock: WallClock) -> Text {
+  outcome = match night.outcome {
+    :tour(window) => {
+      (start, end) = night.times_of(window, clock)
+      "{time_text(night.date, start)},{time_text(night.date, end)},{window.end - window.start},"
+    }
+    :no_tour(reason) => ",,,{reason.name}"
+  }
+
+  "{night.date},{night.weekday_text()},{outcome}\n"
+}
+
+pub fn write(request: Request) -> Text {
+  // Each night of the plan that the chart draws is written once, in order.
+  claim row.calls.size == request.last.day_number() - request.first.day_number() + 1
+  claim before row(listed, _) { season.plan(request).get(row.calls.size) == listed }
+
+  var csv = "night,day,start,end,minutes,reason\n"
+  for night in season.plan(request) { csv += row(night, request.clock) }
+  csv
+}
