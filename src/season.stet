@@ -22,6 +22,12 @@ pub fn Night.weekday_text(self) -> Text { zone.format("%a", @date.start_of_day()
 
 // Returns a tour's start and end, on the clock as it's set in the tour's first and last minutes.
 pub fn Night.times_of(self, window: Window, clock: WallClock) -> (ShownTime, ShownTime) {
+  // Each time, less its offset, is the real minute, however the clock changes.
+  claim if follows_clock(self, clock, window.start) and follows_clock(self, clock, window.end - 1) {
+    real_minute(@date, result.0) == @timeline.start + window.start
+      and real_minute(@date, result.1) == @timeline.start + window.end
+  }
+
   (first, last) = (window.start, window.end - 1)
   start = ShownTime {
     reading: @timeline.readings[first],
@@ -135,6 +141,16 @@ pub fn plan(request: Request) -> List<Night> {
 }
 
 // The rest of this file states the rules for the claims, apart from the code that follows them.
+
+// `WallClock.night_of` claims this of every minute of a night.
+spec fn follows_clock(night: Night, clock: WallClock, at: Int) -> Bool {
+  night.timeline.readings[at]
+    == clocks.shown_at(clock, night.date.day_number(), night.timeline.start + at)
+}
+
+spec fn real_minute(evening: Date, shown: ShownTime) -> Int {
+  evening.day_number() * 1440 + 720 + shown.reading - shown.offset
+}
 
 spec fn sky_on(place: Place, minute: Int) -> Sky { place.sky_at(Moment.from_seconds(minute * 60)) }
 

@@ -142,10 +142,23 @@ fn best_window(minutes: [Minute], terms: Terms) -> Window? {
 
 // Whether `length` minutes in a row pass the test.
 fn has_run(minutes: [Minute], length: Length, passes: pure fn(Minute) -> Bool) -> Bool {
+  claim result == any start in 0..=minutes.size - length {
+    every i in start..start + length { passes(minutes[i]) }
+  }
+
   var run_start = 0
   for at, minute in minutes {
+    invariant 0 <= run_start <= at < run_start + length
+    invariant every i in run_start..at { passes(minutes[i]) }
+    invariant every start in 0..run_start {
+      any i in start..min(start + length, run_start) { not passes(minutes[i]) }
+    }
+
     if not passes(minute) { run_start = at + 1 }
-    if at + 1 - run_start == length { return true }
+    if at + 1 - run_start == length {
+      prove every i in run_start..run_start + length { passes(minutes[i]) }
+      return true
+    }
   }
 
   false
