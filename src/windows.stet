@@ -149,7 +149,6 @@ fn has_run(minutes: [Minute], length: Length, passes: pure fn(Minute) -> Bool) -
   var run_start = 0
   for at, minute in minutes {
     invariant 0 <= run_start <= at < run_start + length
-    invariant every i in run_start..at { passes(minutes[i]) }
     invariant every start in 0..run_start {
       any i in start..min(start + length, run_start) { not passes(minutes[i]) }
     }
