@@ -1,18 +1,20 @@
 # Notes
 
 ## Open questions
-None.
+- Should a tour that can't start at `--usual` move as near to it as it can? The ticket has every tour move unless the clock skips that time, but on some nights that would put it in too much light, outside the working hours or off the step. Rules 2, 3 and 5 forbid that, so such a tour stays where it was.
 
 ## Rules that must always hold
 1. Every night from my first date to my last has exactly one column, or one line of the list, in order, even when the sun never rises or never sets. A run of more than 3660 nights is refused before any is worked out, and never cut short.
 2. No part of a suggested window is brighter than I asked for, from twilight or from the moon.
 3. No part of a suggested window is outside my working hours, as my clock shows them, even on a night when it changes.
 4. A night is left unmarked if it's a night off or has no such window on my step, and only then.
-5. Every tour starts and ends on my step, and is the best of its night that does: the longest, up to a full tour, then the darkest, then the earliest.
+5. Every tour starts and ends on my step. Unless it has moved to my usual time, it's the best of its night that does: the longest, up to a full tour, then the darkest, then the earliest.
 6. The shading and the marks are at the times when they really happen.
 7. Every clock change that I type either moves the clock or is refused.
 8. The list and the chart agree on every night's tour or reason, and the reason is true.
 9. A night off never has a tour, and changes no other night's.
+10. `--usual` never changes which nights have a tour, how long a tour really is, or why a night has none.
+11. A tour moves to the first time that night's clock shows my usual time, if it then keeps rules 2, 3 and 5 and doesn't cross noon. Otherwise, or if the clock skips that time, it stays where it was.
 
 ## Other rules
 - A night has the date of its evening, and begins when the clock first reaches noon.
@@ -34,6 +36,9 @@ None.
 - A tour that ends just as the clock changes ends at the old clock's time, and one that starts then starts at the new clock's. Those are the times that have to be on the step.
 - The working hours only hold a tour in one unbroken stretch of real time. If noon or a clock change cuts them into parts that are each too short, the reason is `hours`.
 - A `--step` that isn't a length at all, such as `30`, gets the same refusal as one that doesn't divide an hour.
+- If the clock shows the usual time twice and a tour only fits at the second, it stays where it was.
+- `--usual 24:00` is midnight, and is shown as `00:00`. `--usual 12:00` is the noon that begins the night.
+- The heading gives the usual start even if no tour could move to it.
 - A range of nights off may start and end on the same date.
 - In the list, the morning after 9999-12-31 is `10000-01-01`.
 - A title is one line, and is cut off at the edge of the page.
