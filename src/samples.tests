@@ -5,10 +5,11 @@ import ./contours { Point }
 import ./season { Request }
 import ./sky { Place }
 import ./time_off { TimeOff }
-import ./windows { Hours, Step, Terms }
+import ./windows { Hours, Step, Terms, UsualStart }
 
 pub fn day(text: Str) -> Date { Date.parse(text) else panic("not a date") }
 pub fn hours(text: Str) -> Hours { Hours.read(text) else panic("not hours") }
+pub fn usual_start(text: Str) -> UsualStart { UsualStart.read(text) else panic("not a time") }
 
 pub fn nights_off(typed: Str) -> List<TimeOff> {
   typed.words().map(word => TimeOff.read(word) else panic("not time off"))

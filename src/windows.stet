@@ -56,6 +56,22 @@ pub Step is FromText {
 // `reading` is in minutes after noon, which is on every step.
 fn Step.lands_on(self, reading: Int) -> Bool { reading % @minutes == 0 }
 
+// When the guide likes tours to start, in minutes after a night's noon.
+pub data UsualStart { reading: Int } where 0 <= reading < day_minutes
+
+pub UsualStart is Shown {
+  fn text(self) -> Text { clocks.after_noon_text(@reading) }
+}
+
+pub UsualStart is FromText {
+  misfit = "has to be a time like 21:00"
+
+  fn read(text: Str) -> UsualStart? {
+    since_midnight = try clocks.parse_clock_time(text)
+    UsualStart { reading: (since_midnight + day_minutes / 2) % day_minutes }
+  }
+}
+
 // What a window has to meet.
 pub data Terms {
   hours: Hours,
@@ -179,6 +195,18 @@ pub fn choose(minutes: [Minute], terms: Terms) -> Outcome {
 
   fits_moon = has_run(minutes, terms.shortest, minute => terms.allows(minute))
   :no_tour(if fits_moon { :step } else { :moon })
+}
+
+// Returns a tour of the same real length that starts when the clock first shows `usual`. If there's
+// no such tour that meets the terms, it returns `tour` as it is.
+pub fn move_to(usual: UsualStart, tour: Window, minutes: [Minute], terms: Terms) -> Window {
+  start = minutes.find_where(minute => minute.reading == usual.reading) else return tour
+  end = start + tour.end - tour.start
+  fits = end <= minutes.size
+    and minutes[start..end].all(minute => terms.allows(minute))
+    and terms.step.lands_on(usual.reading)
+    and terms.step.lands_on(minutes[end - 1].reading + 1)
+  if fits { Window { start, end } } else { tour }
 }
 
 // The rest of this file states the rules for the claims, apart from the code that follows them.

@@ -1,4 +1,4 @@
-import ./samples { hours }
+import ./samples { hours, usual_start }
 
 fn terms(
   working: Str = "12:00-12:00",
@@ -92,4 +92,45 @@ test "working hours may cross midnight or noon, or fill the day" {
 
 test "working hours are two times of day" {
   expect Hours.read(each("", "18:00", "18-02", "18:00-25:00", "18:60-02:00", "6:00-9:00")) is none
+}
+
+test "a usual start before noon is on the morning after" {
+  (typed, reading, shown) = each(
+    ("12:00", 0, "12:00"),
+    ("21:00", 540, "21:00"),
+    ("24:00", 720, "00:00"),
+    ("00:00", 720, "00:00"),
+    ("11:59", 1439, "11:59"),
+  )
+  expect usual_start(typed).reading == reading and "{usual_start(typed)}" == shown
+}
+
+test "a tour moves to the usual start and keeps its length, even if it's less dark there" {
+  expect move_to(usual_start("12:01"), Window { start: 5, end: 8 }, night("S999M000"), terms())
+    == Window { start: 1, end: 4 }
+  expect move_to(usual_start("12:03"), Window { start: 0, end: 2 }, night("00S99"), terms())
+    == Window { start: 3, end: 5 }
+}
+
+test "a tour stays if a minute of it would be too bright, after hours or in the next night" {
+  (picture, working) = each(
+    ("0000S11", "12:00-12:00"),
+    ("00001M1", "12:00-12:00"),
+    ("000011S", "12:00-12:00"),
+    ("0000111", "12:00-12:06"),
+    ("0000111", "12:05-12:04"),
+    ("000011", "12:00-12:00"),
+    ("0000", "12:00-12:00"),
+  )
+  tour = Window { start: 0, end: 3 }
+  expect move_to(usual_start("12:04"), tour, night(picture), terms(working)) == tour
+}
+
+// This tour is three minutes long on a step of two, since the clock skips a minute of it.
+test "a tour stays if it would start or end off the step" {
+  var minutes = night("00011111")
+  for edit minute in minutes[1..] { minute.reading += 1 }
+  tour = Window { start: 0, end: 3 }
+  expect best_window(minutes, terms(step: 2)) == tour
+  expect move_to(usual_start(each("12:04", "12:05")), tour, minutes, terms(step: 2)) == tour
 }
