@@ -318,3 +318,73 @@ test "a listed tour keeps to the step when the clock changes by half of one" wit
     ])
   })
 }
+
+test "tours start at the usual time" with scenarios {
+  with_tool(() => {
+    expect_list("{inari} --from 2026-11-06 --to 2026-11-08 --usual 21:00", [
+      "2026-11-06,Fri,2026-11-06T21:00+02:00,2026-11-07T00:00+02:00,180,",
+      "2026-11-07,Sat,2026-11-07T21:00+02:00,2026-11-08T00:00+02:00,180,",
+      "2026-11-08,Sun,2026-11-08T21:00+02:00,2026-11-09T00:00+02:00,180,",
+    ])
+  })
+}
+
+test "a usual time before noon is on the morning after the night's date" with scenarios {
+  terms = "--hours 20:00-04:00 --step 30m --longest 2h45m --usual 00:30"
+  with_tool(() => {
+    expect_list("{inari} --from 2026-12-08 --to 2026-12-09 {terms}", [
+      "2026-12-08,Tue,2026-12-09T00:30+02:00,2026-12-09T03:00+02:00,150,",
+      "2026-12-09,Wed,2026-12-10T00:30+02:00,2026-12-10T03:00+02:00,150,",
+    ])
+  })
+}
+
+test "with a usual time, a night without a tour keeps its reason" with scenarios {
+  with_tool(() => {
+    expect_list("{inari} --from 2026-12-26 --to 2026-12-30 --step 30m --off Mon --usual 18:00", [
+      "2026-12-26,Sat,,,,moon",
+      "2026-12-27,Sun,2026-12-27T18:00+02:00,2026-12-27T21:00+02:00,180,",
+      "2026-12-28,Mon,,,,off",
+      "2026-12-29,Tue,2026-12-29T18:00+02:00,2026-12-29T21:00+02:00,180,",
+      "2026-12-30,Wed,2026-12-30T18:00+02:00,2026-12-30T21:00+02:00,180,",
+    ])
+  })
+}
+
+const small_hours = "--hours 22:00-05:00 --moonlight 100 --longest 1h"
+
+test "a tour starts the first time that the clock shows the usual time" with scenarios {
+  with_tool(() => {
+    expect_list("{inari} --from 2026-10-23 --to 2026-10-25 {small_hours} --usual 03:30", [
+      "2026-10-23,Fri,2026-10-24T03:30+03:00,2026-10-24T04:30+03:00,60,",
+      "2026-10-24,Sat,2026-10-25T03:30+03:00,2026-10-25T03:30+02:00,60,",
+      "2026-10-25,Sun,2026-10-26T03:30+02:00,2026-10-26T04:30+02:00,60,",
+    ])
+  })
+}
+
+test "a tour stays where it was if the clock skips the usual time" with scenarios {
+  helsinki = "--lat 60.17 --lon 24.94 --zone Europe/Helsinki"
+  terms = "{small_hours} --step 1h --usual 03:00"
+  with_tool(() => {
+    expect_list("{helsinki} --from 2027-03-26 --to 2027-03-28 {terms}", [
+      "2027-03-26,Fri,2027-03-27T03:00+02:00,2027-03-27T04:00+02:00,60,",
+      "2027-03-27,Sat,2027-03-28T00:00+02:00,2027-03-28T01:00+02:00,60,",
+      "2027-03-28,Sun,2027-03-29T03:00+03:00,2027-03-29T04:00+03:00,60,",
+    ])
+  })
+}
+
+test "a --usual that isn't a time is refused" with scenarios {
+  typed = each("21:60", "24:01", "9:00", "21", "-1:00", "21:00:00", "21:00-23:00", "dusk")
+  with_tool(() => {
+    expect_refusal("{inari} {new_moon} --usual {typed}", "--usual has to be a time like 21:00")
+  })
+}
+
+test "a --usual that isn't on the step is refused" with scenarios {
+  terms = each("--step 30m --usual 21:15", "--usual 00:30 --step 1h", "--step 2m --usual 11:59")
+  with_tool(() => {
+    expect_refusal("{inari} {new_moon} {terms}", "--usual has to be on the step that --step gives")
+  })
+}

@@ -5,7 +5,7 @@ import ./clocks { Change, WallClock }
 import ./season { Request }
 import ./sky { Latitude, Longitude, Place }
 import ./time_off { TimeOff }
-import ./windows { Hours, Step, Terms }
+import ./windows { Hours, Step, Terms, UsualStart }
 
 type Depth = F64 where 0.0 <= it <= 90.0, "has to be from 0 to 90"
 type Percent = F64 where 0.0 <= it <= 100.0, "has to be from 0 to 100"
@@ -34,6 +34,8 @@ pub data Options {
   shortest: TourLength?,
   // start and end tours on multiples of this, which has to divide an hour
   step: Step = Step { minutes: 1 },
+  // move each tour to start at this time, if it still fits the darkness, the hours and the step
+  usual: UsualStart?,
   off: List<TimeOff>,  // nights off: a weekday (Mon to Sun), a date, or 2026-12-24..2026-12-26
   list: Bool,  // in place of the chart, give a CSV timetable with a line for each night
   title: Text = "A Season of Dark Hours",  // the chart's heading
@@ -42,7 +44,9 @@ pub data Options {
   where first.day_number() <= last.day_number(), "--to is before --from",
     (shortest else 0s) <= (longest else default_longest), "--shortest is longer than --longest",
     last.day_number() - first.day_number() < max_nights,
-    "--to is too long after --from: a chart has at most 3660 nights"
+    "--to is too long after --from: a chart has at most 3660 nights",
+    usual is not some(start) or step.lands_on(start.reading),
+    "--usual has to be on the step that --step gives"
 
 pub Options is cli.Cli {
   latitude as "--lat DEGREES"
@@ -57,6 +61,7 @@ pub Options is cli.Cli {
   longest as "--longest LENGTH"
   shortest as "--shortest LENGTH"
   step as "--step LENGTH"
+  usual as "--usual HH:MM"
   off as "--off WHEN"
   list as "--list"
   title as "--title TEXT"
@@ -67,13 +72,14 @@ pub fn Options.request(self) -> Request {
   // A request is only refused if its clock is. Which clocks those are is only tested.
   claim succeeds == (WallClock(@zone, @changes) returns _)
 
-  // The place, the dates, the nights off and the clock are the guide's.
+  // The place, the dates, the nights off, the usual start and the clock are the guide's.
   claim if succeeds {
     result.place.latitude == @latitude
       and result.place.longitude == @longitude
       and result.first == @first
       and result.last == @last
       and result.off == @off
+      and result.usual == @usual
       and identical(result.clock, WallClock(@zone, @changes))
   }
 
@@ -102,6 +108,7 @@ pub fn Options.request(self) -> Request {
     first: @first,
     last: @last,
     off: @off,
+    usual: @usual,
     terms: Terms {
       hours: @hours,
       max_sun_height: -@sun_below,

@@ -12,6 +12,7 @@ fn southern_winter() -> Options {
     off: [],
     longest: none,
     shortest: none,
+    usual: none,
     list: false,
     out: none,
   }

@@ -4,7 +4,7 @@ import zone
 import ./clocks { ShownTime, Timeline, WallClock }
 import ./sky { Place, Sky }
 import ./time_off { TimeOff }
-import ./windows { Glow, Minute, Outcome, Terms, Window }
+import ./windows { Glow, Minute, Outcome, Terms, UsualStart, Window }
 
 // `first` and `last` are the dates on which the first and last nights begin.
 pub data Request {
@@ -14,6 +14,7 @@ pub data Request {
   last: Date,
   terms: Terms,
   off: List<TimeOff> = [],
+  usual: UsualStart? = none,
 } where first.day_number() <= last.day_number()
 
 pub data Night { date: Date, timeline: Timeline, outcome: Outcome }
@@ -121,7 +122,12 @@ fn plan_night(request: Request, date: Date) -> Night {
   proof margin_is_safe(request.terms.max_sun_height)
   timeline = request.clock.night_of(date)
   if time_off.is_off(date, request.off) { return Night { date, timeline, outcome: :no_tour(:off) } }
-  outcome = windows.choose(observe(request.place, timeline), request.terms)
+  minutes = observe(request.place, timeline)
+  var outcome = windows.choose(minutes, request.terms)
+  if outcome is :tour(best) and request.usual is some(usual) {
+    outcome = :tour(windows.move_to(usual, best, minutes, request.terms))
+  }
+
   Night { date, timeline, outcome }
 }
 

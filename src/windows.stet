@@ -54,7 +54,7 @@ pub Step is FromText {
 }
 
 // `reading` is in minutes after noon, which is on every step.
-fn Step.lands_on(self, reading: Int) -> Bool { reading % @minutes == 0 }
+pub fn Step.lands_on(self, reading: Int) -> Bool { reading % @minutes == 0 }
 
 // When the guide likes tours to start, in minutes after a night's noon.
 pub data UsualStart { reading: Int } where 0 <= reading < day_minutes
