@@ -375,6 +375,35 @@ test "a tour stays where it was if the clock skips the usual time" with scenario
   })
 }
 
+test "a tour never moves into twilight or moonlight, past the hours or across noon" with scenarios {
+  (night, usual) = each(
+    ("--from 2026-09-08 --to 2026-09-08", "21:00"),
+    ("--from 2026-12-27 --to 2026-12-27", "21:00"),
+    ("{new_moon}", "17:59"),
+    ("{new_moon}", "23:01"),
+    ("{new_moon} --lat 89 --hours 12:00-12:00", "09:01"),
+  )
+  with_tool(() => {
+    found = run_command("{inari} {night} --list")
+    fields = found.stdout.lines()[1].split(',').list()
+    expect not fields[2].contains("T{usual}") and fields[4] == "180"
+    expect run_command("{inari} {night} --list --usual {usual}") == found
+  })
+}
+
+// On the Saturday, two hours from 01:00 would end at 03:30.
+test "a tour stays where it was if a clock change would put its end off the step" with scenarios {
+  lord_howe = "--lat -31.55 --lon 159.08 --zone Australia/Lord_Howe"
+  terms = "--hours 21:00-05:00 --longest 2h --step 1h --usual 01:00"
+  with_tool(() => {
+    expect_list("{lord_howe} --from 2027-10-01 --to 2027-10-03 {terms}", [
+      "2027-10-01,Fri,2027-10-02T01:00+10:30,2027-10-02T03:00+10:30,120,",
+      "2027-10-02,Sat,2027-10-02T23:00+10:30,2027-10-03T01:00+10:30,120,",
+      "2027-10-03,Sun,2027-10-04T01:00+11:00,2027-10-04T03:00+11:00,120,",
+    ])
+  })
+}
+
 test "a --usual that isn't a time is refused" with scenarios {
   typed = each("21:60", "24:01", "9:00", "21", "-1:00", "21:00:00", "21:00-23:00", "dusk")
   with_tool(() => {

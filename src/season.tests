@@ -1,7 +1,7 @@
 import time { TimeOfDay }
 import tzdata
 import zone as zones { LocalTime }
-import ./samples { day, hours, inari, nights_off }
+import ./samples { day, hours, inari, nights_off, usual_start }
 import ./windows { Hours, Reason, Step }
 
 // Returns the first and last minutes of the first night's window, by the clock.
@@ -315,4 +315,85 @@ test "in Lapland, each night has the best window that the sky allows" {
   lengths =
     nights.map(night => if night.outcome is :tour(window) { window.end - window.start } else { 0 })
   expect lengths.has(0) and lengths.has(180) and lengths.any(length => 0 < length < 180)
+}
+
+// Returns when a tour ought to start, if it starts at `found` without a usual time.
+fn start_by_usual(request: Request, date: Date, found: Moment, minutes: Int) -> Moment {
+  usual = request.usual else return found
+  rules = rules_of(request.clock.name)
+  noon = LocalTime { date, time: TimeOfDay { hour: 12, minute: 0, second: 0, ms: 0 } }
+  wanted = noon.plus(1m * usual.reading) else panic("no next day")
+  around = List.filled_by(4 * 1440, at => found - 48h + 1m * at)
+  start = around.first_where(instant => rules.to_local(instant) == wanted) else return found
+
+  for at in 0..minutes {
+    instant = start + 1m * at
+    is_same_night = rules.to_local(instant).plus(-12h)?.date == date
+    if not is_same_night or light_if_usable(request, rules, instant) is none { return found }
+  }
+
+  end = start + 1m * minutes
+  if is_round(request.terms.step, rules, end, end - 1m) { start } else { found }
+}
+
+// Returns how many tours moved.
+fn expect_usual_starts(request: Request) -> Int {
+  without = plan(Request { ..request, usual: none })
+  var moved = 0
+  for at, night in plan(request) {
+    :tour(found) = without[at].outcome else {
+      expect night == without[at]
+      continue
+    }
+
+    :tour(window) = night.outcome else panic("the tour was lost")
+    (noon, minutes) = (clocks.moment(night.timeline.start), found.end - found.start)
+    expect window.end - window.start == minutes
+    expect noon + 1m * window.start
+      == start_by_usual(request, night.date, noon + 1m * found.start, minutes)
+    if window != found { moved += 1 }
+  }
+
+  moved
+}
+
+test "anywhere, a tour moves to the usual time if it fits there, and otherwise stays" (
+  outing: Outing,
+  usual: UsualStart,
+  more: u8,
+  choice: u8,
+) {
+  step = [1, 12, 30, 60][choice % 4]
+  var request = outing.request(1, 1 + Int(more), step)
+  request.usual = UsualStart { reading: usual.reading / step * step }
+  _ = expect_usual_starts(request)
+}
+
+test "around a clock change, a tour goes by the first time that the clock shows the usual time" {
+  (zone, date) = each(
+    (Zone.finland, "2026-10-24"),
+    (Zone.finland, "2027-03-27"),
+    (Zone.lord_howe, "2027-04-03"),
+    (Zone.lord_howe, "2027-10-02"),
+  )
+  var request = any_light(date, each("22:00-05:00", "22:00-03:50", "22:00-01:50"))
+  if zone is :lord_howe {
+    request.place = Place { latitude: -31.55, longitude: 159.08 }
+  }
+
+  request.clock = WallClock(zone.id)
+  request.terms.step = Step { minutes: 20 }
+
+  var moved = 0
+  for reading in 720..=980 by 20 {
+    moved += expect_usual_starts(Request { ..request, usual: UsualStart { reading } })
+  }
+
+  expect moved > 0
+}
+
+test "most of an Inari winter's tours move to 21:00, and the rest would be too bright then" {
+  var request = Request { ..inari("2026-08-20", "2027-04-20"), usual: usual_start("21:00") }
+  request.terms.step = Step { minutes: 30 }
+  expect expect_usual_starts(request) > 100
 }

@@ -134,3 +134,10 @@ test "a tour stays if it would start or end off the step" {
   expect best_window(minutes, terms(step: 2)) == tour
   expect move_to(usual_start(each("12:04", "12:05")), tour, minutes, terms(step: 2)) == tour
 }
+
+test "a tour stays if it only fits the second time that the clock shows the usual start" {
+  var minutes = night("000M1111")
+  for edit minute in minutes[5..] { minute.reading -= 2 }
+  tour = Window { start: 0, end: 3 }
+  expect move_to(usual_start("12:03"), tour, minutes, terms()) == tour
+}
