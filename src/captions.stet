@@ -20,7 +20,8 @@ pub fn heading(title: Str, request: Request, nights: [Night]) -> Html {
   off = count_off(nights)
   facts = "{place_text(request.place)} · {request.first} to {request.last} · clock: "
     + "{request.clock.name} · a tour fits on {marked} of {nights.size.with_noun("night", "nights")}"
-    + if off > 0 { " · {off} off" } else { "" }
+    + (if off > 0 { " · {off} off" } else { "" })
+    + (if request.usual is some(usual) { " · usual start {usual}" } else { "" })
   left = F64(layout.left)
   "{label("title", left, 38.0, title)}{label("facts", left, 61.0, facts)}"
 }

@@ -1,4 +1,4 @@
-import ./samples { attribute, hours, inari, number }
+import ./samples { attribute, hours, inari, number, usual_start }
 
 test "the heading gives the place, the dates, the clock and the count of tours" {
   request = inari("2026-12-08", "2026-12-08")
@@ -8,6 +8,13 @@ test "the heading gives the place, the dates, the clock and the count of tours" 
       "68.91°N 27.03°E · 2026-12-08 to 2026-12-08 · clock: Europe/Helsinki · a tour fits on 1 of 1 night<"
     )
   expect place_text(Place { latitude: -45.9, longitude: -170.5 }) == "45.9°S 170.5°W"
+}
+
+test "the heading ends with the usual start, even if no tour can start then" {
+  request = Request { ..inari("2026-12-08", "2026-12-08"), usual: usual_start("09:05") }
+  expect heading("Inari", request, season.plan(request))
+    .text()
+    .contains("a tour fits on 1 of 1 night · usual start 09:05<")
 }
 
 test "the terms are spelled out" {

@@ -1,6 +1,7 @@
 // These tests run the real main on a simulated machine.
 import time
 import server/scenarios { CommandResult, read_file, run_command, write_file }
+import ./samples { number }
 import ./sky { Place, Sky }
 
 fn with_tool(scene: fn()) { scenarios.run(main, autostart: false, scene) }
@@ -401,6 +402,21 @@ test "a tour stays where it was if a clock change would put its end off the step
       "2027-10-02,Sat,2027-10-02T23:00+10:30,2027-10-03T01:00+10:30,120,",
       "2027-10-03,Sun,2027-10-04T01:00+11:00,2027-10-04T03:00+11:00,120,",
     ])
+  })
+}
+
+test "the chart gives the usual start, and its marks and tooltips have moved" with scenarios {
+  nights = "--from 2026-11-07 --to 2026-11-10 --off Mon"
+  with_tool(() => {
+    expect run_command("{inari} {nights} --usual 20:30 -o usual.svg") == CommandResult {}
+    chart = read_file("usual.svg") else panic("not saved")
+    expect chart.contains("a tour fits on 3 of 4 nights · 1 off · usual start 20:30<")
+    expect chart.contains(">Sun 2026-11-08: tour from 20:30 to 23:30 (3 h)<")
+
+    // Noon is 136 pixels down, and an hour is 30.
+    marks = chart.split('<').filter(tag => tag.starts_with(`rect class="window"`))
+    expect marks.map(mark => (number(mark, "y"), number(mark, "height")))
+      == List.filled(3, (136.0 + 8.5 * 30.0, 3.0 * 30.0))
   })
 }
 
