@@ -95,7 +95,7 @@ fn marks_legend(left: Int) -> Html {
 }
 
 fn off_legend(left: Int) -> Html {
-  sign = columns.off_sign(F64(left + 3), swatch_y, swatch_y + swatch_height)
+  sign = columns.off_sign(F64(left + 3), swatch_y + 2, swatch_y + swatch_height - 3)
   "{sign}\n{caption(left, "Night off")}"
 }
 

@@ -257,11 +257,15 @@ test "a night off has a sign down its own column, which the legend and the headi
     middle = column.x + column.width / 2.0
     expect ["x1", "x2", "y1", "y2"].map(name => number(sign, name))
       == [middle, middle, 136.0, 856.0]
+    ends = group.split('<').filter(tag => attribute(tag, "class") == "off-ends")
+    expect ends.filter_map(tag => attribute(tag, "d"))
+      == ["M{middle},136l-3,-6h6zM{middle},856l-3,6h6z"]
     expect rectangles(group, "window").is_empty() and tooltip_of(group).ends_with(": no tour (off)")
   }
 
   expect svg.contains("no tour (moon)") and svg.contains(" of 10 nights · 2 off<")
   expect svg.count(`class="off"`) == 3 and svg.contains(">Night off<")
+  expect svg.count(`class="off-ends"`) == 3
 }
 
 test "nights off leave the shading as it is, and change nothing if they're outside the chart" {

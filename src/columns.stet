@@ -6,6 +6,7 @@ import ./season { Night }
 import ./windows { Window }
 
 const max_mark_width = 10.0
+const off_color: Str = "#a67fe0"
 
 pub fn length_text(minutes: Int) -> Text {
   match (minutes / 60, minutes % 60) {
@@ -49,11 +50,12 @@ fn box(class: Str, x: F64, width: F64, stretch: Stretch) -> Html {
     """
 }
 
-// The sign of a night off is a dashed line down its column, which lets the shading show. Its look
-// isn't in style.html, since a chart with no night off carries nothing of it.
+// The sign of a night off is a faint dashed line down its column, which leaves the marks and the
+// shading to stand out. A pointer beyond each end keeps it clear whatever the sky. Its look isn't
+// in style.html, since a chart with no night off carries nothing of it.
 pub fn off_sign(x: F64, top: Int, bottom: Int) -> Html {
   """
-    <line class="off" x1="{x}" y1="{top}" x2="{x}" y2="{bottom}" stroke="#e14fff" stroke-width="2" stroke-dasharray="5 4"/>
+    <line class="off" x1="{x}" y1="{top}" x2="{x}" y2="{bottom}" stroke="{off_color}" stroke-opacity=".75" stroke-dasharray="3 3" shape-rendering="crispEdges"/><path class="off-ends" d="M{x},{top}l-3,-6h6zM{x},{bottom}l-3,6h6z" fill="{off_color}"/>
     """
 }
 
