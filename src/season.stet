@@ -92,11 +92,32 @@ fn plan_night(request: Request, date: Date) -> Night {
   claim result.date == date
   claim result.timeline == request.clock.night_of(date)
 
-  // A night off never has a tour. Any other night's outcome goes by its own sky and the terms.
+  // A night off never has a tour. Any other night's outcome goes by its own sky and the terms, and
+  // a usual start can only move its tour.
   claim if time_off.is_named(date, request.off) {
     result.outcome is :no_tour(:off)
   } else {
-    windows.is_right(result.outcome, observe(request.place, result.timeline), request.terms)
+    observed = observe(request.place, result.timeline)
+    found = windows.choose(observed, request.terms)
+    windows.is_right(found, observed, request.terms)
+      and if found is :tour(best) and request.usual is some(usual) {
+        result.outcome is :tour(tour)
+          and windows.is_placed(tour, best, usual, observed, request.terms)
+      } else {
+        result.outcome == found
+      }
+  }
+
+  // A usual start never changes whether there's a tour, how long it is, or why there's none.
+  claim if not time_off.is_named(date, request.off) {
+    found = windows.choose(observe(request.place, result.timeline), request.terms)
+    is_same_but_for_start(result.outcome, found)
+  }
+
+  // Wherever a tour ends up, it meets all of the guide's terms.
+  claim if result.outcome is :tour(window) {
+    observed = observe(request.place, result.timeline)
+    windows.is_suitable(window.start, window.end, observed, request.terms)
   }
 
   // The guide is never sent out at a time that the clock puts outside the working hours.
@@ -147,6 +168,13 @@ pub fn plan(request: Request) -> List<Night> {
 }
 
 // The rest of this file states the rules for the claims, apart from the code that follows them.
+
+spec fn is_same_but_for_start(outcome: Outcome, other: Outcome) -> Bool {
+  match (outcome, other) {
+    (:tour(a), :tour(b)) => a.end - a.start == b.end - b.start
+    else => outcome == other
+  }
+}
 
 // `WallClock.night_of` claims this of every minute of a night.
 spec fn follows_clock(night: Night, clock: WallClock, at: Int) -> Bool {

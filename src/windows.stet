@@ -200,6 +200,15 @@ pub fn choose(minutes: [Minute], terms: Terms) -> Outcome {
 // Returns a tour of the same real length that starts when the clock first shows `usual`. If there's
 // no such tour that meets the terms, it returns `tour` as it is.
 pub fn move_to(usual: UsualStart, tour: Window, minutes: [Minute], terms: Terms) -> Window {
+  claim if is_suitable(tour.start, tour.end, minutes, terms) {
+    is_placed(result, tour, usual, minutes, terms)
+  }
+
+  // No usual time makes a tour too bright, or puts it outside the hours or off the step.
+  claim if is_suitable(tour.start, tour.end, minutes, terms) {
+    is_suitable(result.start, result.end, minutes, terms)
+  }
+
   start = minutes.find_where(minute => minute.reading == usual.reading) else return tour
   end = start + tour.end - tour.start
   fits = end <= minutes.size
@@ -235,7 +244,7 @@ pub spec fn is_on_step(step: Step, reading: Int) -> Bool {
 }
 
 // A tour could run from `start` to `end`.
-spec fn is_suitable(start: Int, end: Int, minutes: [Minute], terms: Terms) -> Bool {
+pub spec fn is_suitable(start: Int, end: Int, minutes: [Minute], terms: Terms) -> Bool {
   0 <= start < end <= minutes.size
     and terms.shortest <= end - start <= terms.longest
     and is_on_step(terms.step, minutes[start].reading)
@@ -316,5 +325,31 @@ pub spec fn is_right(outcome: Outcome, minutes: [Minute], terms: Terms) -> Bool 
   match outcome {
     :tour(window) => is_best(window, minutes, terms)
     :no_tour(reason) => is_best(none, minutes, terms) and is_first_reason(reason, minutes, terms)
+  }
+}
+
+spec fn is_first_showing(at: Int, usual: UsualStart, minutes: [Minute]) -> Bool {
+  0 <= at < minutes.size
+    and minutes[at].reading == usual.reading
+    and every earlier in 0..at { minutes[earlier].reading != usual.reading }
+}
+
+// `tour` is `found` moved to the usual start if it could run there, and otherwise `found` itself.
+pub spec fn is_placed(
+  tour: Window,
+  found: Window,
+  usual: UsualStart,
+  minutes: [Minute],
+  terms: Terms,
+) -> Bool {
+  length = found.end - found.start
+  can_move = any at in 0..minutes.size {
+    is_first_showing(at, usual, minutes) and is_suitable(at, at + length, minutes, terms)
+  }
+
+  if can_move {
+    is_first_showing(tour.start, usual, minutes) and tour.end - tour.start == length
+  } else {
+    tour == found
   }
 }
