@@ -69,6 +69,23 @@ for position, row in enumerate(rows):
         assert (start - timedelta(hours=12)).date() == night, row
 END
 
+# A usual start moves some of those tours, and changes nothing else.
+"$PROGRAM" $inari --from 2026-09-01 --to 2036-09-07 --step 30m --off Mon --usual 21:00 --list \
+  > usual.csv
+python3 - <<'END'
+import csv
+from datetime import datetime, timedelta
+
+found, usual = (list(csv.DictReader(open(path))) for path in ["longest.csv", "usual.csv"])
+moved = [(before, row) for before, row in zip(found, usual) if row != before]
+assert len(usual) == 3660 and moved
+for before, row in moved:
+    assert row == {**before, "start": row["start"], "end": row["end"]}, row
+    assert row["start"].startswith(row["night"] + "T21:00"), row
+    start, end = datetime.fromisoformat(row["start"]), datetime.fromisoformat(row["end"])
+    assert end - start == timedelta(minutes=int(row["minutes"])), row
+END
+
 code=0
 "$PROGRAM" $inari --from 2027-01-02 --to 2027-01-01 -o never.svg 2> error || code=$?
 test "$code" = 2
