@@ -240,10 +240,10 @@ test "a chart that can't be saved is reported" with scenarios {
   })
 }
 
-fn expect_list(arguments: Str, lines: [Str]) {
+fn expect_list(arguments: Str, lines: [Str], stderr: Str = "") {
   csv = "night,day,start,end,minutes,reason\n{lines.join("\n")}\n"
-  expect run_command("{arguments} --list") == CommandResult { stdout: csv }
-  expect run_command("{arguments} --list --title Inari -o tours.csv") == CommandResult {}
+  expect run_command("{arguments} --list") == CommandResult { stdout: csv, stderr }
+  expect run_command("{arguments} --list --title Inari -o tours.csv") == CommandResult { stderr }
   expect read_file("tours.csv") == csv
 }
 
@@ -431,5 +431,22 @@ test "a --usual that isn't on the step is refused" with scenarios {
   terms = each("--step 30m --usual 21:15", "--usual 00:30 --step 1h", "--step 2m --usual 11:59")
   with_tool(() => {
     expect_refusal("{inari} {new_moon} {terms}", "--usual has to be on the step that --step gives")
+  })
+}
+
+const place = "--lat 68.91 --lon 27.03"
+const november_night = "--from 2026-11-28 --to 2026-11-28"
+
+fn warning(typed: Str) -> Text {
+  "dark-hours: warning: {typed} is outside the charted nights\n"
+}
+
+test "a --change with the wrong year gets a warning" with scenarios {
+  with_tool(() => {
+    expect_list(
+      "{place} --zone +03:00 --change 2027-10-25T04:00=+02:00 {november_night}",
+      ["2026-11-28,Sat,2026-11-28T18:00+03:00,2026-11-28T21:00+03:00,180,"],
+      stderr: warning("--change 2027-10-25T04:00"),
+    )
   })
 }
