@@ -1,7 +1,7 @@
 // These tests run the real main on a simulated machine.
 import time
 import server/scenarios { CommandResult, read_file, run_command, write_file }
-import ./samples { number }
+import ./samples { day, number }
 import ./sky { Place, Sky }
 
 fn with_tool(scene: fn()) { scenarios.run(main, autostart: false, scene) }
@@ -448,5 +448,37 @@ test "a --change with the wrong year gets a warning" with scenarios {
       ["2026-11-28,Sat,2026-11-28T18:00+03:00,2026-11-28T21:00+03:00,180,"],
       stderr: warning("--change 2027-10-25T04:00"),
     )
+  })
+}
+
+// These count days from New Year's Eve, which is the first charted night.
+type Days = Int where -4 <= it <= 6
+type LastNight = Int where 0 <= it <= 2
+type ChangeDays = List<Days> where it.size <= 4
+
+fn date_after(days: Int) -> time.Date {
+  day("2026-12-31").plus_days(days) else panic("no such date")
+}
+
+test "each --change gets a warning unless it's typed for a charted evening or morning" (
+  last: LastNight,
+  typed: ChangeDays,
+  choice: u8,
+) with scenarios {
+  time_of_day = ["00:00", "04:00", "12:00", "23:59", "24:00"][choice % 5]
+  charted = List.filled_by(last + 1, night => night)
+  var arguments = "{place} --zone +03:00 --from 2026-12-31 --to {date_after(last)}", expected = ""
+  for days in Set.of(typed) {
+    when = "{date_after(days)}T{time_of_day}"
+    arguments += " --change {when}=+02:{30 + days}"
+    if not charted.has(days) and not charted.has(days - 1) {
+      expected += warning("--change {when}")
+    }
+  }
+
+  with_tool(() => {
+    listed = run_command("{arguments} --list")
+    expect listed.stderr == expected
+    expect listed.exit_code == 0 and listed.stdout.lines().size == 1 + charted.size
   })
 }
