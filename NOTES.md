@@ -30,6 +30,8 @@
 - A date that a zone skips still has its column.
 - Changes by hand are made in the order of their times, however they're typed. They overlap if one skips, repeats or lands on another's time.
 - A change to the offset that the clock already has by then is refused, even outside the charted dates, and `-00:00` is the same as `+00:00`. The message names the earliest such change. An overlap, or a change with a named zone, is reported first.
+- Warnings come once the chart or the list has been written, so a run that can't write it gets none.
+- A change at `24:00` goes by the date that's typed, for its warning, and not by the next one.
 - The middle of a column is exactly its night, and the bands blend into the next night toward its edges.
 - Moonlight isn't shaded over daylight or civil twilight.
 - If `--longest` is under an hour, `--shortest` defaults to the same length.

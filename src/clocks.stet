@@ -39,8 +39,10 @@ pub fn offset_text(offset: Offset) -> Text {
 // When the clock reaches `minutes` past midnight on `date`, it's set to a new offset.
 pub data Change { date: Date, minutes: Int, offset: Offset } where 0 <= minutes <= day_minutes
 
+pub fn Change.when_text(self) -> Text { "{@date}T{clock_time_text(@minutes)}" }
+
 pub Change is Shown {
-  fn text(self) -> Text { "{@date}T{clock_time_text(@minutes)}={offset_text(@offset)}" }
+  fn text(self) -> Text { "{@when_text()}={offset_text(@offset)}" }
 }
 
 pub Change is FromText {

@@ -29,5 +29,10 @@ fn main() -> u8 {
     return io.report(1, "dark-hours: {e}")
   }
 
+  // These come last, so that a run that gives no chart or list has only its error.
+  for stray in given.outside_the_chart() {
+    io.print_error("dark-hours: warning: {stray} is outside the charted nights")
+  }
+
   0
 }

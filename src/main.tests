@@ -145,7 +145,11 @@ test "a --change can go back to the --zone offset, and be typed first" with scen
   with_tool(() => {
     expect run_command(
       "--lat 68.91 --lon 27.03 {clock} --from 2027-04-01 --to 2027-04-01 -o both.svg"
-    ) == CommandResult {}
+    )
+      == CommandResult {
+        stderr: warning("--change 2027-03-28T03:00") + warning("--change 2026-10-25T04:00"),
+      }
+
     chart = read_file("both.svg") else panic("not saved")
     expect chart.contains(">Thu 2027-04-01: tour from 23:00 to 02:00 (3 h)<")
   })
@@ -480,5 +484,20 @@ test "each --change gets a warning unless it's typed for a charted evening or mo
     listed = run_command("{arguments} --list")
     expect listed.stderr == expected
     expect listed.exit_code == 0 and listed.stdout.lines().size == 1 + charted.size
+  })
+}
+
+test "a warning comes with a printed chart, and not with a refusal or a failed save"
+    with scenarios {
+  stray = "{place} {november_night} --change 2027-10-25T04:00=+02:00"
+  with_tool(() => {
+    printed = run_command("{stray} --zone +03:00")
+    expect printed.exit_code == 0 and printed.stderr == warning("--change 2027-10-25T04:00")
+    expect printed.stdout.starts_with("<svg ") and printed.stdout.ends_with("</svg>\n")
+    expect_refusal("{stray} --zone UTC", "--change needs a --zone that's an offset, like +03:00")
+    expect run_command("{stray} --zone +03:00 -o missing/chart.svg") == CommandResult {
+      exit_code: 1,
+      stderr: "dark-hours: \"missing/chart.svg\": no such file or folder\n",
+    }
   })
 }
