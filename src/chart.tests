@@ -278,3 +278,24 @@ test "nights off leave the shading as it is, and change nothing if they're outsi
   expect all_off.cut_text(`<g class="night">`).0 == plain.cut_text(`<g class="night">`).0
   expect all_off.contains("a tour fits on 0 of 4 nights · 4 off<")
 }
+
+// Returns each mark's distance from the middle of its column, its width, and its times.
+fn marks_of(group: Str) -> List<(F64, F64, Text)> {
+  [column] = rectangles(group, "column") else panic("not one column")
+  rectangles(group, "window").map(mark => {
+    times = [mark.y, mark.y + mark.height].map(y => clocks.after_noon_text(reading_at(y)))
+    (mark.x - column.x - column.width / 2.0, mark.width, times.join("-"))
+  })
+}
+
+fn reading_at(y: F64) -> Int { ((y - 136.0) * 2.0).to_int() else panic("not a number") }
+
+test "a tour that starts within a repeated hour isn't marked before its start" {
+  var request = inari("2028-10-28", "2028-10-28")
+  request.terms.hours = hours("20:00-06:00")
+  request.terms.max_moonlight = 0.0
+  svg = draw(request, "Inari")
+  expect svg.contains("tour from 03:43 UTC+03:00 to 05:43 UTC+02:00 (3 h)")
+  expect marks_of(svg)
+    == [(-5.0, 5.0, "03:43-04:00"), (0.0, 5.0, "03:00-04:00"), (-5.0, 10.0, "04:00-05:43")]
+}
