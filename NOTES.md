@@ -9,7 +9,7 @@
 3. No part of a suggested window is outside my working hours, as my clock shows them, even on a night when it changes.
 4. A night is left unmarked if it's a night off or has no such window on my step, and only then.
 5. Every tour starts and ends on my step. Unless it has moved to my usual time, it's the best of its night that does: the longest, up to a full tour, then the darkest, then the earliest.
-6. The shading and the marks are at the times when they really happen.
+6. The shading and the marks are at the times when they really happen. A mark shows every minute of its tour, on the right pass of the clock, and no other.
 7. Every clock change that I type either moves the clock or is refused.
 8. The list and the chart agree on every night's tour or reason, and the reason is true.
 9. A night off never has a tour, and changes no other night's.
@@ -25,7 +25,7 @@
 - "Darkest" adds up moonlight and twilight over the window. Twilight equals a full moon with the sun 10° down, and halves with each degree lower. Each degree of the sun's height also adds 1/50,000 of a full moon, so where both are negligible, the lowest sun wins.
 - A tour's length is real time. A mark leaves out an hour that the clock skips.
 - An hour that the clock repeats is working time on both passes, if it's within the working hours. Its shading shows the first pass.
-- If a clock is set back across noon, the repeated minutes before that noon get no tour.
+- If a clock is set back across noon, the repeated minutes before that noon get no tour on their second pass. Their first pass is in the night before, where a tour has the left half of its mark.
 - If a clock is set forward across noon, each of the two nights shows its own part of the jump.
 - A date that a zone skips still has its column.
 - Changes by hand are made in the order of their times, however they're typed. They overlap if one skips, repeats or lands on another's time.

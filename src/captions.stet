@@ -99,9 +99,18 @@ fn off_legend(left: Int) -> Html {
   "{sign}\n{caption(left, "Night off")}"
 }
 
-pub fn legend(terms: Terms, nights: [Night]) -> Html {
+const halves_text: Str = "Where the clock repeats a time, a mark's left half is the first pass, before the clock goes back, and its right half is the second pass."
+
+pub fn legend(request: Request, nights: [Night]) -> Html {
   left = layout.left
-  rule = label("facts", F64(left), F64(caption_y + 28), terms_text(terms))
+  rule = label("facts", F64(left), F64(caption_y + 28), terms_text(request.terms))
   off: Html = if count_off(nights) > 0 { off_legend(left + 1096) } else { "" }
-  "{sun_legend(left)}{moon_legend(left + 460)}{marks_legend(left + 780)}{off}{rule}"
+  has_halves = nights.any(night => columns.has_half_mark(night, request.clock))
+  halves: Html = if has_halves {
+    label("facts", F64(left), F64(caption_y + 44), halves_text)
+  } else {
+    ""
+  }
+
+  "{sun_legend(left)}{moon_legend(left + 460)}{marks_legend(left + 780)}{off}{rule}{halves}"
 }

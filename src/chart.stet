@@ -34,7 +34,7 @@ pub fn draw(request: Request, title: Str) -> Text {
     {style}<rect class="page" width="{width}" height="{page_height}"/>
     {shading.draw(page, request.place, nights)}
     {axes.hours(page)}{axes.dates(page, nights)}{axes.working_hours(page, request.terms.hours)}
-    {phases.draw(page, request.place, nights)}{night_columns}{captions.heading(title, request, nights)}{captions.legend(request.terms, nights)}</svg>
+    {phases.draw(page, request.place, nights)}{night_columns}{captions.heading(title, request, nights)}{captions.legend(request, nights)}</svg>
 
     """
   svg.xml()

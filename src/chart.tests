@@ -2,7 +2,9 @@ import time
 import zone
 import ./clocks { Change, WallClock }
 import ./contours { Point }
-import ./samples { attribute, day, hours, inari, nights_off, number, outlines_of, winding }
+import ./samples {
+  attribute, day, hours, inari, nights_off, number, outlines_of, usual_start, winding,
+}
 import ./season { Night }
 import ./windows { Window }
 
@@ -73,18 +75,26 @@ test "a mark leaves out the hour that the clock skips" {
 
 test "a mark goes twice through the hour that the clock repeats" {
   svg = small_hours_chart("2026-10-24")
-  expect hour_spans(svg, "window") == [(14.0, 16.0), (15.0, 16.5)]
+  expect marks_of(svg) == [
+    (-5.0, 10.0, "02:00-03:00"),
+    (-5.0, 5.0, "03:00-04:00"),
+    (0.0, 5.0, "03:00-04:00"),
+    (-5.0, 10.0, "04:00-04:30"),
+  ]
   expect hour_spans(svg, "change") == [(15.0, 16.0)]
   expect svg.contains("tour from 02:00 UTC+03:00 to 04:30 UTC+02:00 (3 h 30 min)")
 }
 
 test "a mark follows a change of a single minute" {
-  (offset, resumes) = each(("+01:59", 899), ("+02:01", 901))
+  (offset, times) = each(
+    ("+01:59", "02:00-02:59 02:59-03:00 02:59-03:00 03:00-04:30"),
+    ("+02:01", "02:00-03:00 03:01-04:30"),
+  )
   var request = inari("2026-12-08", "2026-12-08")
   request.clock =
     WallClock("+02:00", [Change.read("2026-12-09T03:00={offset}") else panic("not a change")])
   request.terms.hours = hours("02:00-04:30")
-  expect hour_spans(draw(request, "Inari"), "window") == [(14.0, 15.0), (F64(resumes) / 60.0, 16.5)]
+  expect marks_of(draw(request, "Inari")).map(mark => mark.2).join(" ") == times
 }
 
 // A jump of more than a day leaves a night with no minutes at all.
@@ -298,4 +308,28 @@ test "a tour that starts within a repeated hour isn't marked before its start" {
   expect svg.contains("tour from 03:43 UTC+03:00 to 05:43 UTC+02:00 (3 h)")
   expect marks_of(svg)
     == [(-5.0, 5.0, "03:43-04:00"), (0.0, 5.0, "03:00-04:00"), (-5.0, 10.0, "04:00-05:43")]
+}
+
+test "a tour on one pass has one half, and only a chart with a half says which is which" {
+  (working, usual, mark) = each(
+    ("02:30-03:00", "02:30", (-5.0, 10.0, "02:30-03:00")),
+    ("03:10-03:40", "03:10", (-5.0, 5.0, "03:10-03:40")),
+    ("03:10-03:40", "21:00", (0.0, 5.0, "03:10-03:40")),
+    ("04:00-04:30", "04:00", (-5.0, 10.0, "04:00-04:30")),
+  )
+
+  // The moon is setting, so a tour is on the second pass unless the usual start moves it.
+  var request = Request { ..inari("2028-10-27", "2028-10-29"), usual: usual_start(usual) }
+  request.terms.max_moonlight = 1.0
+  request.terms.hours = hours(working)
+  request.terms.shortest = 30
+  svg = draw(request, "Inari")
+  expect marks_of(night_groups(svg)[1]) == [mark]
+
+  key = svg.lines().filter(line => line.contains("left half is the first pass"))
+  expect key.size == if mark.1 == 5.0 { 1 } else { 0 }
+  for line in key {
+    expect line.starts_with("<text ") and line.contains("right half is the second pass")
+    expect number(line, "y") < number(svg, "height")
+  }
 }

@@ -194,6 +194,35 @@ pub fn Timeline.jumps(self) -> List<Jump> {
   jumps
 }
 
+// A clock that's set back passes through some times twice, and through the others only once.
+pub type Pass = only | first | second
+
+// Returns the pass that each real minute from `start` up to `end` is on. This goes by the clock and
+// not by one night's jumps, since the time before noon can be repeated in the next night.
+pub fn WallClock.passes(self, start: Int, end: Int) -> List<Pass> {
+  // Two minutes that show the same time are less than two days apart.
+  offsets = @offsets_between(start - 2 * day_minutes, end + 2 * day_minutes)
+  List.filled_by(end - start, at => @pass_at(start + at, offsets))
+}
+
+fn WallClock.offsets_between(self, start: Int, end: Int) -> List<Offset> {
+  var offsets = List<Offset>()
+  for minute in start..end { offsets.push_unique(@offset_at(minute)) }
+  offsets
+}
+
+// `offsets` has each offset at which the clock might show this minute's time.
+fn WallClock.pass_at(self, minute: Int, offsets: [Offset]) -> Pass {
+  own = @offset_at(minute)
+  if offsets.any(other => other > own and @offset_at(minute + own - other) == other) {
+    :second
+  } else if offsets.any(other => other < own and @offset_at(minute + own - other) == other) {
+    :first
+  } else {
+    :only
+  }
+}
+
 // The rest of this file states the rules for the claims, apart from the code that follows them.
 
 // The zone's time at a real minute, in minutes after noon on the day with this number.

@@ -1,6 +1,6 @@
 // Draws each night's column, with the mark for its window and a tooltip that has the exact times.
 import markup
-import ./clocks { WallClock, after_noon_text, day_minutes }
+import ./clocks { Pass, Timeline, WallClock, after_noon_text, day_minutes }
 import ./layout { Layout }
 import ./season { Night }
 import ./windows { Window }
@@ -17,29 +17,37 @@ pub fn length_text(minutes: Int) -> Text {
 }
 
 // A part of a column, in minutes after noon.
-data Stretch { from: Int, to: Int }
+data Stretch { from: Int, to: Int, pass: Pass = :only }
 
-// A window is one stretch, unless the clock changes during it.
-fn stretches(readings: [Int]) -> List<Stretch> {
+// A tour is one stretch, unless the clock changes during it, or repeats some of its times.
+fn stretches(timeline: Timeline, tour: Window, clock: WallClock) -> List<Stretch> {
   // The marks cover every minute of the tour, and no other.
-  claim every reading in readings {
+  claim every reading in timeline.readings[tour.start..tour.end] {
     any stretch in result { stretch.from <= reading < stretch.to }
   }
 
   claim every stretch in result {
-    stretch.from < stretch.to and every shown in stretch.from..stretch.to { readings.has(shown) }
+    stretch.from < stretch.to and every shown in stretch.from..stretch.to {
+      timeline.readings[tour.start..tour.end].has(shown)
+    }
   }
 
+  passes = clock.passes(timeline.start + tour.start, timeline.start + tour.end)
   var found = List<Stretch>()
-  for reading in readings {
-    if edit found.last() is some(last) and last.to == reading {
+  for at, reading in timeline.readings[tour.start..tour.end] {
+    if edit found.last() is some(last) and last.to == reading and last.pass == passes[at] {
       last.to += 1
     } else {
-      found.push(Stretch { from: reading, to: reading + 1 })
+      found.push(Stretch { from: reading, to: reading + 1, pass: passes[at] })
     }
   }
 
   found
+}
+
+pub fn has_half_mark(night: Night, clock: WallClock) -> Bool {
+  night.outcome is :tour(window)
+    and stretches(night.timeline, window, clock).any(stretch => stretch.pass is not :only)
 }
 
 fn box(class: Str, x: F64, width: F64, stretch: Stretch) -> Html {
@@ -48,6 +56,16 @@ fn box(class: Str, x: F64, width: F64, stretch: Stretch) -> Html {
   """
     <rect class="{class}" x="{x}" y="{top}" width="{width}" height="{height}"/>
     """
+}
+
+// `x` and `width` are those of a full mark.
+fn mark(x: F64, width: F64, stretch: Stretch) -> Html {
+  half = width / 2.0
+  match stretch.pass {
+    :only => box("window", x, width, stretch)
+    :first => box("window", x, half, stretch)
+    :second => box("window", x + half, half, stretch)
+  }
 }
 
 // The sign of a night off is a faint dashed line down its column, which leaves the marks and the
@@ -110,8 +128,8 @@ pub fn draw(page: Layout, position: Int, night: Night, clock: WallClock) -> Html
 
   if night.outcome is :tour(window) {
     mark_width = min((width * 0.6).round(), max_mark_width)
-    for stretch in stretches(night.timeline.readings[window.start..window.end]) {
-      parts.push(box("window", left + (width - mark_width) / 2.0, mark_width, stretch))
+    for stretch in stretches(night.timeline, window, clock) {
+      parts.push(mark(left + (width - mark_width) / 2.0, mark_width, stretch))
     }
   }
 
