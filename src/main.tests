@@ -501,3 +501,11 @@ test "a warning comes with a printed chart, and not with a refusal or a failed s
     }
   })
 }
+
+test "a second --hours is refused, and so is the same --step again" with scenarios {
+  (typed, option) = each(
+    ("--hours 18:00-20:00 --hours 22:00-02:00", "--hours"),
+    ("--step 30m --step 30m", "--step"),
+  )
+  with_tool(() => expect_refusal("{inari} {november_night} {typed}", "{option} was given twice"))
+}
