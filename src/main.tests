@@ -509,3 +509,45 @@ test "a second --hours is refused, and so is the same --step again" with scenari
   )
   with_tool(() => expect_refusal("{inari} {november_night} {typed}", "{option} was given twice"))
 }
+
+const every_option: [Str] = [
+  "--lat 68.91",
+  "--lon 27.03",
+  "--from 2026-11-28",
+  "--to 2026-11-28",
+  "--zone +02:00",
+  "--hours 18:00-20:00",
+  "--sun-below 12",
+  "--moonlight 10",
+  "--longest 3h",
+  "--shortest 1h",
+  "--step 1m",
+  "--usual 18:00",
+  "--title Inari",
+  "--out tours",
+]
+
+// This goes through the options in --help, so that it covers any that are added later.
+test "no option's value is dropped for a later one, however it's typed" with scenarios {
+  once = "{every_option.join(" ")} --list"
+  with_tool(() => {
+    var tried = 0
+    for line in run_command("--help").stdout.lines().filter(line => line.starts_with("  -")) {
+      [.., option, value_name] = line.trim().cut_text("  ").0.words().list() else continue
+      if value_name.starts_with("-") or option is "--change" | "--off" { continue }
+      again = every_option.first_where(typed => typed.cut(' ').0 == option) else panic("no sample")
+      for arguments in ["{once} {again}", "{again.replace(" ", "=")} {once}"] {
+        expect run_command(arguments) == refused("{option} was given twice")
+      }
+
+      tried += 1
+    }
+
+    expect tried == every_option.size
+    expect run_command("{once} -o other") == refused("--out was given twice")
+    expect read_file("tours") is none and read_file("other") is none
+
+    // A flag has no value to lose.
+    expect run_command("{once} --list") == CommandResult {}
+  })
+}
