@@ -15,6 +15,7 @@
 9. A night off never has a tour, and changes no other night's.
 10. `--usual` never changes which nights have a tour, how long a tour really is, or why a night has none.
 11. A tour moves to the first time that night's clock shows my usual time, if it then keeps rules 2, 3 and 5 and doesn't cross noon. Otherwise, or if the clock skips that time, it stays where it was.
+12. No value that I type is dropped in silence for a later one.
 
 ## Other rules
 - A night has the date of its evening, and begins when the clock first reaches noon.
@@ -41,6 +42,7 @@
 - If the clock shows the usual time twice and a tour only fits at the second, it stays where it was.
 - `--usual 24:00` is midnight, and is shown as `00:00`. `--usual 12:00` is the noon that begins the night.
 - The heading gives the usual start even if no tour could move to it.
+- `--list` has no value, so it may be given twice. The refusal of a second `-o` names `--out`.
 - A range of nights off may start and end on the same date.
 - In the list, the morning after 9999-12-31 is `10000-01-01`.
 - A title is one line, and is cut off at the edge of the page.

@@ -22,7 +22,7 @@ claim before season.plan(planned) {
 }
 
 fn main() -> u8 {
-  given = cli.read<Options>("dark-hours") catch e { return cli.report(e) }
+  given = cli.read<Options>("dark-hours", reject_repeats: true) catch e { return cli.report(e) }
   request = given.request() catch e { return cli.report(cli.invalid("dark-hours", e.message())) }
   text = if given.list { timetable.write(request) } else { chart.draw(request, given.title) }
   io.save_or_print(given.out?.path(), add => add(text)) catch e {

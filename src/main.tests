@@ -6,8 +6,10 @@ import ./sky { Place, Sky }
 
 fn with_tool(scene: fn()) { scenarios.run(main, autostart: false, scene) }
 
+const place = "--lat 68.91 --lon 27.03"
 const inari = "--lat 68.91 --lon 27.03 --zone Europe/Helsinki"
 const new_moon = "--from 2026-12-08 --to 2026-12-08"
+const november_night = "--from 2026-11-28 --to 2026-11-28"
 
 fn refused(message: Str) -> CommandResult {
   CommandResult { exit_code: 2, stderr: "dark-hours: {message} (see --help)\n" }
@@ -203,7 +205,7 @@ test "the limit counts nights, whatever the year and its leap days" with scenari
     ("9989-12-23", "9999-12-30", "9999-12-31"),
   )
   with_tool(() => {
-    expect run_command("{inari} --zone Lapland --from {first} --to {last}").stderr
+    expect run_command("{place} --zone Lapland --from {first} --to {last}").stderr
       .contains("--zone has to be")
     expect run_command("{inari} --from {first} --to {one_more}") == refused(too_many_nights)
   })
@@ -231,7 +233,13 @@ test "a mistake in the options is named" with scenarios {
     ("--change 2026-10-25T04:00=+02:00", "--change needs a --zone that's an offset, like +03:00"),
   )
   with_tool(() => {
-    expect run_command("{inari} {new_moon} {arguments}") == refused(message)
+    required = "{inari} {new_moon}"
+    others = required.words()
+      .list()
+      .chunks(2)
+      .filter(pair => pair[0] != arguments.cut(' ').0)
+      .map(pair => pair.join(" "))
+    expect run_command("{others.join(" ")} {arguments}") == refused(message)
   })
 }
 
@@ -382,17 +390,17 @@ test "a tour stays where it was if the clock skips the usual time" with scenario
 
 test "a tour never moves into twilight or moonlight, past the hours or across noon" with scenarios {
   (night, usual) = each(
-    ("--from 2026-09-08 --to 2026-09-08", "21:00"),
-    ("--from 2026-12-27 --to 2026-12-27", "21:00"),
-    ("{new_moon}", "17:59"),
-    ("{new_moon}", "23:01"),
-    ("{new_moon} --lat 89 --hours 12:00-12:00", "09:01"),
+    ("{inari} --from 2026-09-08 --to 2026-09-08", "21:00"),
+    ("{inari} --from 2026-12-27 --to 2026-12-27", "21:00"),
+    ("{inari} {new_moon}", "17:59"),
+    ("{inari} {new_moon}", "23:01"),
+    ("--lat 89 --lon 27.03 --zone Europe/Helsinki {new_moon} --hours 12:00-12:00", "09:01"),
   )
   with_tool(() => {
-    found = run_command("{inari} {night} --list")
+    found = run_command("{night} --list")
     fields = found.stdout.lines()[1].split(',').list()
     expect not fields[2].contains("T{usual}") and fields[4] == "180"
-    expect run_command("{inari} {night} --list --usual {usual}") == found
+    expect run_command("{night} --list --usual {usual}") == found
   })
 }
 
@@ -437,9 +445,6 @@ test "a --usual that isn't on the step is refused" with scenarios {
     expect_refusal("{inari} {new_moon} {terms}", "--usual has to be on the step that --step gives")
   })
 }
-
-const place = "--lat 68.91 --lon 27.03"
-const november_night = "--from 2026-11-28 --to 2026-11-28"
 
 fn warning(typed: Str) -> Text {
   "dark-hours: warning: {typed} is outside the charted nights\n"
