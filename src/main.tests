@@ -556,3 +556,34 @@ test "no option's value is dropped for a later one, however it's typed" with sce
     expect run_command("{once} --list") == CommandResult {}
   })
 }
+
+test "a night off with the wrong year gets a warning, and so does a range after the chart"
+    with scenarios {
+  with_tool(() => {
+    expect_list(
+      "{inari} --from 2026-12-31 --to 2027-01-01 --usual 21:00 --off 2026-12-31 --off 2026-01-01",
+      [
+        "2026-12-31,Thu,,,,off",
+        "2027-01-01,Fri,2027-01-01T21:00+02:00,2027-01-02T00:00+02:00,180,",
+      ],
+      stderr: warning("--off 2026-01-01"),
+    )
+    expect_list(
+      "{inari} {november_night} --step 30m --off 2026-11-29..2026-11-30",
+      ["2026-11-28,Sat,2026-11-28T18:00+02:00,2026-11-28T20:00+02:00,120,"],
+      stderr: warning("--off 2026-11-29..2026-11-30"),
+    )
+  })
+}
+
+test "a weekday, a range that reaches the chart and a change on its last morning get no warning"
+    with scenarios {
+  clock = "--zone +03:00 --change 2026-10-25T04:00=+02:00"
+  terms = "--hours 02:00-04:00 --moonlight 100 --off Mon --off 2026-10-01..2026-10-23"
+  with_tool(() => {
+    expect_list("{place} {clock} --from 2026-10-23 --to 2026-10-24 {terms}", [
+      "2026-10-23,Fri,,,,off",
+      "2026-10-24,Sat,2026-10-25T02:00+03:00,2026-10-25T04:00+02:00,180,",
+    ])
+  })
+}
