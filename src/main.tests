@@ -587,3 +587,28 @@ test "a weekday, a range that reaches the chart and a change on its last morning
     ])
   })
 }
+
+type Ranges = List<(Days, Days)> where it.size <= 4
+
+test "each dated --off either takes a charted night off or gets a warning" (
+  last: LastNight,
+  typed: Ranges,
+) with scenarios {
+  var arguments = "{inari} --from 2026-12-31 --to {date_after(last)}", expected = ""
+  var is_off = List.filled(last + 1, false)
+  for (one_end, other_end) in typed {
+    (from, to) = (min(one_end, other_end), max(one_end, other_end))
+    option = "--off {date_after(from)}" + if from == to { "" } else { "..{date_after(to)}" }
+    arguments += " {option}"
+    included = List.filled_by(last + 1, night => night).filter(night => from <= night <= to)
+    for night in included { is_off[night] = true }
+    if included.is_empty() { expected += warning(option) }
+  }
+
+  with_tool(() => {
+    listed = run_command("{arguments} --list")
+    expect listed.stderr == expected
+    expect listed.exit_code == 0
+    expect listed.stdout.lines()[1..].map(line => line.ends_with(",off")) == is_off
+  })
+}
