@@ -31,7 +31,7 @@
 - A date that a zone skips still has its column.
 - Changes by hand are made in the order of their times, however they're typed. They overlap if one skips, repeats or lands on another's time.
 - A change to the offset that the clock already has by then is refused, even outside the charted dates, and `-00:00` is the same as `+00:00`. The message names the earliest such change. An overlap, or a change with a named zone, is reported first.
-- Warnings come once the chart or the list has been written, so a run that can't write it gets none.
+- Warnings come once the chart or the list has been written, so a run that can't write it gets none. Those for `--change` come first, and then those for `--off`, each in the order typed.
 - A change at `24:00` goes by the date that's typed, for its warning, and not by the next one.
 - The middle of a column is exactly its night, and the bands blend into the next night toward its edges.
 - Moonlight isn't shaded over daylight or civil twilight.
@@ -43,7 +43,7 @@
 - `--usual 24:00` is midnight, and is shown as `00:00`. `--usual 12:00` is the noon that begins the night.
 - The heading gives the usual start even if no tour could move to it.
 - `--list` has no value, so it may be given twice. The refusal of a second `-o` names `--out`.
-- A range of nights off may start and end on the same date.
+- A range of nights off may start and end on the same date, which its warning then gives once.
 - In the list, the morning after 9999-12-31 is `10000-01-01`.
 - A title is one line, and is cut off at the edge of the page.
 - The odd seconds in old local mean times are dropped.

@@ -286,16 +286,20 @@ test "the list has a line for each night off" with scenarios {
   terms =
     "--step 30m --off Mon --off Tue --off 2026-12-31..2027-01-01 --off 2026-12-25 --off 2027-06-01"
   with_tool(() => {
-    expect_list("{inari} --from 2026-12-25 --to 2027-01-01 {terms}", [
-      "2026-12-25,Fri,,,,off",
-      "2026-12-26,Sat,,,,moon",
-      "2026-12-27,Sun,2026-12-27T18:00+02:00,2026-12-27T21:00+02:00,180,",
-      "2026-12-28,Mon,,,,off",
-      "2026-12-29,Tue,,,,off",
-      "2026-12-30,Wed,2026-12-30T22:30+02:00,2026-12-31T01:30+02:00,180,",
-      "2026-12-31,Thu,,,,off",
-      "2027-01-01,Fri,,,,off",
-    ])
+    expect_list(
+      "{inari} --from 2026-12-25 --to 2027-01-01 {terms}",
+      [
+        "2026-12-25,Fri,,,,off",
+        "2026-12-26,Sat,,,,moon",
+        "2026-12-27,Sun,2026-12-27T18:00+02:00,2026-12-27T21:00+02:00,180,",
+        "2026-12-28,Mon,,,,off",
+        "2026-12-29,Tue,,,,off",
+        "2026-12-30,Wed,2026-12-30T22:30+02:00,2026-12-31T01:30+02:00,180,",
+        "2026-12-31,Thu,,,,off",
+        "2027-01-01,Fri,,,,off",
+      ],
+      stderr: warning("--off 2027-06-01"),
+    )
   })
 }
 

@@ -123,7 +123,8 @@ pub fn Options.request(self) -> Request {
 // Names each option that's dated outside the charted nights, which often means a wrong year.
 pub fn Options.outside_the_chart(self) -> List<Text> {
   last_morning = @last.day_number() + 1
-  @changes
-    .filter(change => not (@first.day_number() <= change.date.day_number() <= last_morning))
-    .map(change => "--change {change.when_text()}")
+  changes =
+    @changes.filter(change => not (@first.day_number() <= change.date.day_number() <= last_morning))
+  off = @off.filter(when => when.is_outside(@first, @last))
+  changes.map(change => "--change {change.when_text()}") + off.map(when => "--off {when}")
 }

@@ -14,6 +14,7 @@ pub TimeOff is Shown {
   fn text(self) -> Text {
     match self {
       :weekly(weekday) => "{weekday_names[weekday - 1]}"
+      :dates(range) if range.first == range.last => "{range.first}"
       :dates(range) => "{range.first}..{range.last}"
     }
   }
@@ -38,6 +39,13 @@ fn TimeOff.covers(self, date: Date) -> Bool {
     :weekly(weekday) => date.weekday() == weekday
     :dates(range) => range.first.day_number() <= date.day_number() <= range.last.day_number()
   }
+}
+
+// Whether these are dates that include no night from `first` to `last`. A weekday is never outside.
+pub fn TimeOff.is_outside(self, first: Date, last: Date) -> Bool {
+  self is :dates(range)
+    and (range.last.day_number() < first.day_number()
+      or range.first.day_number() > last.day_number())
 }
 
 pub fn is_off(date: Date, off: [TimeOff]) -> Bool {
