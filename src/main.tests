@@ -616,3 +616,12 @@ test "each dated --off either takes a charted night off or gets a warning" (
     expect listed.stdout.lines()[1..].map(line => line.ends_with(",off")) == is_off
   })
 }
+
+test "the heading says how many tours have the usual start" with scenarios {
+  week = "--from 2026-10-18 --to 2026-10-24 --step 30m --usual 21:00"
+  with_tool(() => {
+    expect run_command("{inari} {week} -o missed.svg") == CommandResult {}
+    chart = read_file("missed.svg") else panic("not saved")
+    expect chart.contains("a tour fits on 4 of 7 nights · usual start 21:00 on 3 of 4 tours<")
+  })
+}
