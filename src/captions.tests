@@ -1,4 +1,6 @@
-import ./samples { attribute, hours, inari, number, usual_start }
+import ./clocks
+import ./samples { attribute, hours, inari, nights_off, number, usual_start }
+import ./timetable
 
 test "the heading gives the place, the dates, the clock and the count of tours" {
   request = inari("2026-12-08", "2026-12-08")
@@ -44,4 +46,29 @@ test "each caption for moonlight is under as many layers as the chart gives that
     expect captions[at].ends_with(">{percent}%+")
     expect layers.count(layer => 0.0 <= x - number(layer, "x") < number(layer, "width")) == at + 1
   }
+}
+
+type HalfHour = Int where 0 <= it < 48
+
+// The moon is setting in the small hours of these nights, and the clock goes back on the third.
+test "the heading counts just the tours whose listed start is the usual time" (
+  usual: HalfHour,
+  is_moon_allowed: Bool,
+) {
+  shown = clocks.clock_time_text(usual * 30)
+  var request = Request {
+    ..inari("2028-10-26", "2028-10-31"),
+    usual: usual_start(shown),
+    off: nights_off("Fri"),
+  }
+
+  request.terms.hours = hours("20:00-06:00")
+  request.terms.step = windows.Step { minutes: 30 }
+  request.terms.max_moonlight = if is_moon_allowed { 0.3 } else { 0.0 }
+  starts = timetable.write(request).lines()[1..].map(line => "{line.split(',').list()[2]}")
+  tours = starts.count(start => start != "")
+  on_time = starts.count(start => start.contains("T{shown}"))
+  expect heading("Inari", request, season.plan(request))
+    .text()
+    .contains(" · usual start {shown} on {on_time} of {tours} tours<")
 }
