@@ -1,7 +1,7 @@
 # Notes
 
 ## Open questions
-- Should a tour that can't start at `--usual` move as near to it as it can? The ticket has every tour move unless the clock skips that time, but on some nights that would put it in too much light, outside the working hours or off the step. Rules 2, 3 and 5 forbid that, so such a tour stays where it was.
+None.
 
 ## Rules that must always hold
 1. Every night from my first date to my last has exactly one column, or one line of the list, in order, even when the sun never rises or never sets. A run of more than 3660 nights is refused before any is worked out, and never cut short.
@@ -41,7 +41,7 @@
 - A `--step` that isn't a length at all, such as `30`, gets the same refusal as one that doesn't divide an hour.
 - If the clock shows the usual time twice and a tour only fits at the second, it stays where it was.
 - `--usual 24:00` is midnight, and is shown as `00:00`. `--usual 12:00` is the noon that begins the night.
-- The heading gives the usual start even if no tour could move to it.
+- In the heading, a total of 1,000 or more has a comma, as in `on 1655 of 3,660 nights`. The same goes for tours.
 - `--list` has no value, so it may be given twice. The refusal of a second `-o` names `--out`.
 - A range of nights off may start and end on the same date, which its warning then gives once.
 - In the list, the morning after 9999-12-31 is `10000-01-01`.

@@ -6,7 +6,7 @@ import ./layout
 import ./season { Night, Request }
 import ./shading { SunBand }
 import ./sky { Place }
-import ./windows { Terms }
+import ./windows { Terms, UsualStart }
 
 fn place_text(place: Place) -> Text {
   "{place.latitude.abs().round_to(4)}°{if place.latitude < 0.0 { "S" } else { "N" }} "
@@ -15,13 +15,22 @@ fn place_text(place: Place) -> Text {
 
 fn count_off(nights: [Night]) -> Int { nights.count(night => night.outcome is :no_tour(:off)) }
 
+// A tour counts if the clock shows the usual time at its start, whether or not it was moved there.
+fn usual_text(usual: UsualStart, tours: Int, nights: [Night]) -> Text {
+  on_time = nights.count(night => {
+    night.outcome is :tour(window) and night.timeline.readings[window.start] == usual.reading
+  })
+
+  "usual start {usual} on {on_time} of {tours.with_noun("tour", "tours")}"
+}
+
 pub fn heading(title: Str, request: Request, nights: [Night]) -> Html {
   marked = nights.count(night => night.outcome is :tour(_))
   off = count_off(nights)
   facts = "{place_text(request.place)} · {request.first} to {request.last} · clock: "
     + "{request.clock.name} · a tour fits on {marked} of {nights.size.with_noun("night", "nights")}"
     + (if off > 0 { " · {off} off" } else { "" })
-    + (if request.usual is some(usual) { " · usual start {usual}" } else { "" })
+    + (if request.usual is some(usual) { " · {usual_text(usual, marked, nights)}" } else { "" })
   left = F64(layout.left)
   "{label("title", left, 38.0, title)}{label("facts", left, 61.0, facts)}"
 }

@@ -16,7 +16,20 @@ test "the heading ends with the usual start, even if no tour can start then" {
   request = Request { ..inari("2026-12-08", "2026-12-08"), usual: usual_start("09:05") }
   expect heading("Inari", request, season.plan(request))
     .text()
-    .contains("a tour fits on 1 of 1 night · usual start 09:05<")
+    .contains("a tour fits on 1 of 1 night · usual start 09:05 on 0 of 1 tour<")
+  all_off = Request { ..request, off: nights_off("Tue") }
+  expect heading("Inari", all_off, season.plan(all_off))
+    .text()
+    .contains(" · 1 off · usual start 09:05 on 0 of 0 tours<")
+}
+
+// The moon is still up on the first pass, so the tour can't have been moved.
+test "a tour that starts on the second pass of the usual time is counted" {
+  var request = Request { ..inari("2028-10-28", "2028-10-28"), usual: usual_start("03:10") }
+  request.terms.hours = hours("03:10-05:00")
+  request.terms.max_moonlight = 0.0
+  expect timetable.write(request).contains(",Sat,2028-10-29T03:10+02:00,")
+  expect heading("Inari", request, season.plan(request)).text().contains("03:10 on 1 of 1 tour<")
 }
 
 test "the terms are spelled out" {

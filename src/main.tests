@@ -426,7 +426,9 @@ test "the chart gives the usual start, and its marks and tooltips have moved" wi
   with_tool(() => {
     expect run_command("{inari} {nights} --usual 20:30 -o usual.svg") == CommandResult {}
     chart = read_file("usual.svg") else panic("not saved")
-    expect chart.contains("a tour fits on 3 of 4 nights · 1 off · usual start 20:30<")
+    expect chart.contains(
+      "a tour fits on 3 of 4 nights · 1 off · usual start 20:30 on 3 of 3 tours<"
+    )
     expect chart.contains(">Sun 2026-11-08: tour from 20:30 to 23:30 (3 h)<")
 
     // Noon is 136 pixels down, and an hour is 30.

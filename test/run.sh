@@ -38,6 +38,11 @@ inari="--lat 68.91 --lon 27.03 --zone Europe/Helsinki"
 check winter.svg 2026-08-20 2027-04-20 some
 grep -qF '>Åke &amp; &lt;Sons&gt;<' winter.svg
 
+for heading in "21:00 on 118" "09:00 on 0"; do
+  "$PROGRAM" $inari --from 2026-08-20 --to 2027-04-20 --step 30m --usual "${heading%% *}" > usual.svg
+  grep -qF " · usual start $heading of 168 tours<" usual.svg
+done
+
 "$PROGRAM" $inari --from 2027-05-01 --to 2027-07-31 > summer.svg
 check summer.svg 2027-05-01 2027-07-31 none
 
