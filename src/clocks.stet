@@ -132,6 +132,8 @@ pub fn moment(minute: Int) -> Moment { Moment.from_seconds(minute * 60) }
 
 // The odd seconds of old local mean times are dropped.
 pub fn WallClock.offset_at(self, minute: Int) -> Offset {
+  claim result == offset_on(self, minute)
+
   seconds = @rules.offset_at(moment(minute)).seconds
   Offset.of(seconds.floor_div(60)) else panic("no zone is a whole day from UTC")
 }
@@ -200,19 +202,31 @@ pub type Pass = only | first | second
 // Returns the pass that each real minute from `start` up to `end` is on. This goes by the clock and
 // not by one night's jumps, since the time before noon can be repeated in the next night.
 pub fn WallClock.passes(self, start: Int, end: Int) -> List<Pass> {
+  claim result.size == end - start
+  claim every at, pass in result { is_on_pass(pass, self, start + at) }
+
   // Two minutes that show the same time are less than two days apart.
   offsets = @offsets_between(start - 2 * day_minutes, end + 2 * day_minutes)
   List.filled_by(end - start, at => @pass_at(start + at, offsets))
 }
 
 fn WallClock.offsets_between(self, start: Int, end: Int) -> List<Offset> {
+  claim every minute in start..end {
+    any offset in result { offset == offset_on(self, minute) }
+  }
+
   var offsets = List<Offset>()
   for minute in start..end { offsets.push_unique(@offset_at(minute)) }
   offsets
 }
 
-// `offsets` has each offset at which the clock might show this minute's time.
 fn WallClock.pass_at(self, minute: Int, offsets: [Offset]) -> Pass {
+  proved require every near in minute - 2880..minute + 2880 {
+    any offset in offsets { offset == offset_on(self, near) }
+  }
+
+  claim is_on_pass(result, self, minute)
+
   own = @offset_at(minute)
   if offsets.any(other => other > own and @offset_at(minute + own - other) == other) {
     :second
@@ -236,6 +250,27 @@ pub spec fn is_first_noon(minute: Int, clock: WallClock, day: Int) -> Bool {
   minute >= day * 1440 - 720
     and shown_at(clock, day, minute) >= 0
     and every earlier in day * 1440 - 720..minute { shown_at(clock, day, earlier) < 0 }
+}
+
+// A Moment only reaches 18,000 years from 1970. No night is near that, but a spec needs an answer.
+spec fn offset_on(clock: WallClock, minute: Int) -> Int {
+  if not (-576_460_752_304 <= minute * 60 <= 576_460_752_303) { return 0 }
+  clock.rules.offset_at(Moment.from_seconds(minute * 60)).seconds.floor_div(60)
+}
+
+// No zone is a whole day from UTC, so no minute beyond these ranges can show the same time.
+pub spec fn is_on_pass(pass: Pass, clock: WallClock, minute: Int) -> Bool {
+  shown = minute + offset_on(clock, minute)
+  was_shown = any earlier in minute - 2880..minute { earlier + offset_on(clock, earlier) == shown }
+  is_shown_again = any later in minute + 1..minute + 2880 {
+    later + offset_on(clock, later) == shown
+  }
+
+  match pass {
+    :only => not was_shown and not is_shown_again
+    :first => not was_shown and is_shown_again
+    :second => was_shown
+  }
 }
 
 // A change's offset is that of the latest change before it, or the starting one if there's none.

@@ -21,15 +21,16 @@ data Stretch { from: Int, to: Int, pass: Pass = :only }
 
 // A tour is one stretch, unless the clock changes during it, or repeats some of its times.
 fn stretches(timeline: Timeline, tour: Window, clock: WallClock) -> List<Stretch> {
-  // The marks cover every minute of the tour, and no other.
-  claim every reading in timeline.readings[tour.start..tour.end] {
-    any stretch in result { stretch.from <= reading < stretch.to }
+  // The marks cover every minute of the tour, on its own pass of the clock, and no other.
+  claim every at in tour.start..tour.end {
+    any stretch in result {
+      stretch.from <= timeline.readings[at] < stretch.to
+        and clocks.is_on_pass(stretch.pass, clock, timeline.start + at)
+    }
   }
 
   claim every stretch in result {
-    stretch.from < stretch.to and every shown in stretch.from..stretch.to {
-      timeline.readings[tour.start..tour.end].has(shown)
-    }
+    stretch.from < stretch.to and is_within(stretch, timeline, tour, clock)
   }
 
   passes = clock.passes(timeline.start + tour.start, timeline.start + tour.end)
@@ -114,6 +115,11 @@ pub fn draw(page: Layout, position: Int, night: Night, clock: WallClock) -> Html
     }
   }
 
+  // A mark is never drawn for a pass of the clock on which the guide isn't out.
+  claim before mark(_, _, marked) {
+    night.outcome is :tour(tour) and is_within(marked, night.timeline, tour, clock)
+  }
+
   // Every night off has the sign, and no other night does.
   claim off_sign.calls.size == if night.outcome is :no_tour(:off) { 1 } else { 0 }
 
@@ -138,4 +144,14 @@ pub fn draw(page: Layout, position: Int, night: Night, clock: WallClock) -> Html
   }
 
   "<g class=\"night\"><title>{tooltip(night, clock)}</title>{parts}</g>\n"
+}
+
+// This states the rule for the claims. The tour has each of the stretch's times, on that pass.
+spec fn is_within(stretch: Stretch, timeline: Timeline, tour: Window, clock: WallClock) -> Bool {
+  every shown in stretch.from..stretch.to {
+    any at in tour.start..tour.end {
+      timeline.readings.get(at) == shown
+        and clocks.is_on_pass(stretch.pass, clock, timeline.start + at)
+    }
+  }
 }
