@@ -1,7 +1,7 @@
 # Notes
 
 ## Open questions
-None.
+- Should a `--change` that falls after the year 9999 in UTC be refused? `--zone -03:00 --change 9999-12-31T23:00=-04:00` is accepted and doesn't move the clock, against rule 7, since the time zone library stops at that year. Refusing it would add a limit, and applying it would change that night's list.
 
 ## Rules that must always hold
 1. Every night from my first date to my last has exactly one column, or one line of the list, in order, even when the sun never rises or never sets. A run of more than 3660 nights is refused before any is worked out, and never cut short.
