@@ -188,7 +188,7 @@ spec fn real_minute(evening: Date, shown: ShownTime) -> Int {
 
 spec fn sky_on(place: Place, minute: Int) -> Sky { place.sky_at(Moment.from_seconds(minute * 60)) }
 
-// The margin is the one that NOTES.md promises, whatever `height_margin` is.
+// The margin is the one that README.md promises, whatever `height_margin` is.
 spec fn raised_sky(place: Place, minute: Int) -> Sky {
   seen = sky_on(place, minute)
   Sky { ..seen, sun_height: seen.sun_height + 0.05, moon_height: seen.moon_height + 0.05 }

@@ -176,8 +176,8 @@ test "at every instant of a window it's dark enough and the guide is at work" (o
   }
 }
 
-// What follows is a slow, plain model of the rules in NOTES.md. It asks the sky and the zone, and
-// shares nothing with the planning.
+// What follows is a slow, plain model of the rules in README.md and NOTES.md. It asks the sky and
+// the zone, and shares nothing with the planning.
 
 data Tour { start: Moment, minutes: Int, light: F64 }
 
