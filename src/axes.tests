@@ -1,4 +1,5 @@
-import ./samples { attribute, inari, number }
+import ./readback { attribute, number, y_at }
+import ./samples { inari }
 
 fn labels(drawn: Html, class: Str) -> List<Text> {
   drawn.text()
@@ -39,9 +40,9 @@ test "working hours that end at noon are ruled off at the bottom" {
 test "each hour is named on both sides, level with its line" {
   drawn = hours(Layout(100)).into_text()
   for hour in 0..=24 {
-    (y, name) = (136 + 30 * hour, "{((12 + hour) % 24).zero_pad(2)}:00")
+    (y, name) = (y_at(60 * hour), "{((12 + hour) % 24).zero_pad(2)}:00")
     expect drawn.contains("d=\"M72,{y}H1172\"")
-    expect [62, 1182].all(x => drawn.contains("x=\"{x}\" y=\"{y + 4}\">{name}<"))
+    expect [62, 1182].all(x => drawn.contains("x=\"{x}\" y=\"{y + 4.0}\">{name}<"))
   }
 }
 

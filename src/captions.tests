@@ -1,5 +1,6 @@
 import ./clocks
-import ./samples { attribute, hours, inari, nights_off, number, usual_start }
+import ./readback { attribute, number }
+import ./samples { hours, inari, nights_off, usual_start }
 import ./timetable
 
 test "the heading gives the place, the dates, the clock and the count of tours" {

@@ -1,34 +1,14 @@
 import time
 import zone
-import ./clocks { Change, WallClock }
+import ./clocks { WallClock }
 import ./contours { Point }
-import ./samples {
-  attribute, day, hours, inari, nights_off, number, outlines_of, usual_start, winding,
+import ./readback {
+  attribute, column_of, marks_of, night_groups, number, outlines_of, rectangles, tooltip_of,
+  winding, y_at,
 }
+import ./samples { change, day, hours, inari, nights_off, usual_start }
 import ./season { Night }
 import ./windows { Window }
-
-// Returns the source of each night's group.
-fn night_groups(svg: Str) -> List<Text> {
-  svg.lines().filter(line => line.starts_with(`<g class="night">`)).map(line => "{line}")
-}
-
-data Rectangle { x: F64, y: F64, width: F64, height: F64 }
-
-fn rectangles(source: Str, class: Str) -> List<Rectangle> {
-  source.split('<').filter(tag => tag.starts_with("rect class=\"{class}\"")).map(tag => Rectangle {
-    x: number(tag, "x"),
-    y: number(tag, "y"),
-    width: number(tag, "width"),
-    height: number(tag, "height"),
-  })
-}
-
-// Returns the hours after noon at the top and bottom of each rectangle.
-fn hour_spans(source: Str, class: Str) -> List<(F64, F64)> {
-  rectangles(source, class)
-    .map(box => ((box.y - 136.0) / 30.0, (box.y + box.height - 136.0) / 30.0))
-}
 
 test "each night has one column, and a mark only if it has a window" {
   var request = inari("2028-02-20", "2028-03-03")
@@ -40,15 +20,20 @@ test "each night has one column, and a mark only if it has a window" {
   var edge = 72.0
   for position, date in request.first.through(request.last) {
     group = groups[position]
-    [column] = rectangles(group, "column") else panic("not one column")
+    column = column_of(group)
     expect group.contains(" {date}: ") and column.x == edge and column.width > 0.0
-    expect hour_spans(group, "column") == [(0.0, 24.0)]
+    expect (column.from, column.to) == (0, 1440)
     edge += column.width
 
-    marks = rectangles(group, "window")
+    marks = marks_of(group)
     expect marks.size == if nights[position].outcome is :no_tour(_) { 0 } else { 1 }
     expect marks.all(mark => column.x < mark.x and mark.x + mark.width < edge)
   }
+}
+
+// Returns each mark's distance from the middle of its column, its width, and its times.
+fn placed_marks(group: Str) -> List<(F64, F64, Text)> {
+  marks_of(group).map(mark => (mark.x - column_of(group).middle(), mark.width, mark.times()))
 }
 
 fn small_hours_chart(date: Str) -> Text {
@@ -62,26 +47,26 @@ fn small_hours_chart(date: Str) -> Text {
 
 test "a mark is at the window's times on the clock" {
   svg = small_hours_chart("2026-12-08")
-  expect hour_spans(svg, "window") == [(14.0, 16.5)]
-  expect hour_spans(svg, "change").is_empty()
+  expect marks_of(svg).map(mark => mark.times()) == ["02:00-04:30"]
+  expect rectangles(svg, "change").is_empty()
 }
 
 test "a mark leaves out the hour that the clock skips" {
   svg = small_hours_chart("2027-03-27")
-  expect hour_spans(svg, "window") == [(14.0, 15.0), (16.0, 16.5)]
-  expect hour_spans(svg, "change") == [(15.0, 16.0)]
+  expect marks_of(svg).map(mark => mark.times()) == ["02:00-03:00", "04:00-04:30"]
+  expect rectangles(svg, "change").map(box => box.times()) == ["03:00-04:00"]
   expect svg.contains("tour from 02:00 UTC+02:00 to 04:30 UTC+03:00 (1 h 30 min)")
 }
 
 test "a mark goes twice through the hour that the clock repeats" {
   svg = small_hours_chart("2026-10-24")
-  expect marks_of(svg) == [
+  expect placed_marks(svg) == [
     (-5.0, 10.0, "02:00-03:00"),
     (-5.0, 5.0, "03:00-04:00"),
     (0.0, 5.0, "03:00-04:00"),
     (-5.0, 10.0, "04:00-04:30"),
   ]
-  expect hour_spans(svg, "change") == [(15.0, 16.0)]
+  expect rectangles(svg, "change").map(box => box.times()) == ["03:00-04:00"]
   expect svg.contains("tour from 02:00 UTC+03:00 to 04:30 UTC+02:00 (3 h 30 min)")
 }
 
@@ -91,27 +76,25 @@ test "a mark follows a change of a single minute" {
     ("+02:01", "02:00-03:00 03:01-04:30"),
   )
   var request = inari("2026-12-08", "2026-12-08")
-  request.clock =
-    WallClock("+02:00", [Change.read("2026-12-09T03:00={offset}") else panic("not a change")])
+  request.clock = WallClock("+02:00", [change("2026-12-09T03:00={offset}")])
   request.terms.hours = hours("02:00-04:30")
-  expect marks_of(draw(request, "Inari")).map(mark => mark.2).join(" ") == times
+  expect marks_of(draw(request, "Inari")).map(mark => mark.times()).join(" ") == times
 }
 
 // A jump of more than a day leaves a night with no minutes at all.
 test "however the clock jumps, each night has a column and its marks stay inside it" {
   (before, after) = each(("-23:59", "+23:59"), ("+23:59", "-23:59"), ("+02:00", "+01:00"))
   at = each("00:00", "11:30", "12:00", "12:30", "24:00")
-  change = Change.read("2026-12-08T{at}={after}") else panic("not a change")
   var request = inari("2026-12-07", "2026-12-10")
   request.place.latitude = 90.0
-  request.clock = WallClock(before, [change])
+  request.clock = WallClock(before, [change("2026-12-08T{at}={after}")])
   request.terms.hours = hours("12:00-12:00")
   request.terms.longest = 9999
 
   svg = draw(request, "The pole")
   expect night_groups(svg).size == 4
-  spans = hour_spans(svg, "window") + hour_spans(svg, "change")
-  expect not spans.is_empty() and spans.all(((from, to)) => 0.0 <= from < to <= 24.0)
+  boxes = marks_of(svg) + rectangles(svg, "change")
+  expect not boxes.is_empty() and boxes.all(box => 0 <= box.from < box.to <= 1440)
 }
 
 data Band { color: Text, opacity: F64, outlines: List<List<Point>> }
@@ -164,10 +147,7 @@ test "the finished chart shows the legend's shade for the sky at each time" {
       if heights.any(height => sky.sun_height.is_near(height, 0.05)) { continue }
       if levels.any(level => sky.moonlight().is_near(level, 0.005)) { continue }
 
-      shade = shade_at(bands, Point {
-        x: column.x + column.width / 2.0,
-        y: column.y + F64(reading) / 2.0,
-      })
+      shade = shade_at(bands, Point { x: column.middle(), y: y_at(reading) })
 
       expect shade.color == colors[heights.count(height => sky.sun_height > height)]
       expect shade.layers
@@ -182,7 +162,7 @@ test "the finished chart shows the legend's shade for the sky at each time" {
 
 test "a night's date and phase are over its own column, and the working hours are ruled" {
   svg = draw(inari("2024-04-06", "2024-04-10"), "Inari")
-  middles = rectangles(svg, "column").map(column => column.x + column.width / 2.0)
+  middles = rectangles(svg, "column").map(column => column.middle())
   labels = svg.split('<').filter(tag => tag.starts_with(`text class="date"`))
   expect labels.size == 10
   for position, middle in middles {
@@ -195,10 +175,6 @@ test "a night's date and phase are over its own column, and the working hours ar
   expect [316, 556].all(y => svg.contains("<path class=\"working\" d=\"M72,{y}H1172\"/>"))
 }
 
-fn tooltip_of(group: Str) -> Text {
-  (group.cut_text("<title>").1 else panic("no tooltip")).cut('<').0
-}
-
 // Reads a time such as 03:30 UTC+02:00, on the night of 8 December 2026.
 fn moment_of(shown: Str, offset: Str) -> Moment {
   date = if shown < "12:00" { "2026-12-09" } else { "2026-12-08" }
@@ -208,7 +184,7 @@ fn moment_of(shown: Str, offset: Str) -> Moment {
 // The guide copies these times into the bookings.
 test "wherever a tour is around a clock change, its tooltip has its real start and end" {
   (offset, changed) = each(("+01:00", "03:00 to 02:00"), ("+03:00", "03:00 to 04:00"))
-  clock = WallClock("+02:00", [Change.read("2026-12-09T03:00={offset}") else panic("not a change")])
+  clock = WallClock("+02:00", [change("2026-12-09T03:00={offset}")])
   date = day("2026-12-08")
   timeline = clock.night_of(date)
 
@@ -236,10 +212,10 @@ test "a tour of any length is marked at its tooltip's times, and counted in the 
 
   var tours = 0
   for position, group in night_groups(svg) {
-    marks = rectangles(group, "window").map(mark => (mark.y, mark.height))
+    marks = marks_of(group).map(mark => (mark.from, mark.to))
     if nights[position].outcome is :tour(Window { start, end }) {
       tours += 1
-      expect marks == [(136.0 + F64(start) / 2.0, F64(end - start) / 2.0)]
+      expect marks == [(start, end)]
       [from, to] = [start, end].map(at => zone.format("%H:%M", Moment.epoch() + 12h + 1m * at))
         else panic("not two times")
       expect tooltip_of(group).contains(": tour from {from} to {to} (")
@@ -263,14 +239,12 @@ test "a night off has a sign down its own column, which the legend and the headi
     }
 
     [sign] = signs else panic("not one sign")
-    [column] = rectangles(group, "column") else panic("not one column")
-    middle = column.x + column.width / 2.0
-    expect ["x1", "x2", "y1", "y2"].map(name => number(sign, name))
-      == [middle, middle, 136.0, 856.0]
+    (middle, top, bottom) = (column_of(group).middle(), y_at(0), y_at(1440))
+    expect ["x1", "x2", "y1", "y2"].map(name => number(sign, name)) == [middle, middle, top, bottom]
     ends = group.split('<').filter(tag => attribute(tag, "class") == "off-ends")
     expect ends.filter_map(tag => attribute(tag, "d"))
-      == ["M{middle},136l-3,-6h6zM{middle},856l-3,6h6z"]
-    expect rectangles(group, "window").is_empty() and tooltip_of(group).ends_with(": no tour (off)")
+      == ["M{middle},{top}l-3,-6h6zM{middle},{bottom}l-3,6h6z"]
+    expect marks_of(group).is_empty() and tooltip_of(group).ends_with(": no tour (off)")
   }
 
   expect svg.contains("no tour (moon)") and svg.contains(" of 10 nights · 2 off<")
@@ -289,24 +263,13 @@ test "nights off leave the shading as it is, and change nothing if they're outsi
   expect all_off.contains("a tour fits on 0 of 4 nights · 4 off<")
 }
 
-// Returns each mark's distance from the middle of its column, its width, and its times.
-fn marks_of(group: Str) -> List<(F64, F64, Text)> {
-  [column] = rectangles(group, "column") else panic("not one column")
-  rectangles(group, "window").map(mark => {
-    times = [mark.y, mark.y + mark.height].map(y => clocks.after_noon_text(reading_at(y)))
-    (mark.x - column.x - column.width / 2.0, mark.width, times.join("-"))
-  })
-}
-
-fn reading_at(y: F64) -> Int { ((y - 136.0) * 2.0).to_int() else panic("not a number") }
-
 test "a tour that starts within a repeated hour isn't marked before its start" {
   var request = inari("2028-10-28", "2028-10-28")
   request.terms.hours = hours("20:00-06:00")
   request.terms.max_moonlight = 0.0
   svg = draw(request, "Inari")
   expect svg.contains("tour from 03:43 UTC+03:00 to 05:43 UTC+02:00 (3 h)")
-  expect marks_of(svg)
+  expect placed_marks(svg)
     == [(-5.0, 5.0, "03:43-04:00"), (0.0, 5.0, "03:00-04:00"), (-5.0, 10.0, "04:00-05:43")]
 }
 
@@ -324,7 +287,7 @@ test "a tour on one pass has one half, and only a chart with a half says which i
   request.terms.hours = hours(working)
   request.terms.shortest = 30
   svg = draw(request, "Inari")
-  expect marks_of(night_groups(svg)[1]) == [mark]
+  expect placed_marks(night_groups(svg)[1]) == [mark]
 
   key = svg.lines().filter(line => line.contains("left half is the first pass"))
   expect key.size == if mark.1 == 5.0 { 1 } else { 0 }

@@ -1,6 +1,4 @@
-import ./samples { clock_through, day }
-
-fn change(text: Str) -> Change { Change.read(text) else panic("not a change") }
+import ./samples { Minutes, change, clock_through, day }
 
 test "an ordinary night runs from local noon for 24 hours" {
   night = WallClock("Europe/Helsinki").night_of(day("2026-12-21"))
@@ -49,8 +47,6 @@ test "clocks that make no sense are refused" {
 test "a change reads back as it's written" (given: Change) {
   expect Change.read("{given}") == given
 }
-
-type Minutes = Int where 0 <= it <= 1440
 
 test "each minute is in one night, however the clock is changed" (
   before: Offset,

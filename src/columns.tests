@@ -1,17 +1,13 @@
 import ./clocks { Change, Offset }
-import ./samples { attribute, clock_through, day, number }
+import ./readback { marks_of }
+import ./samples { Minutes, change, clock_through, day }
 
 // Returns the minutes after noon that are marked `x` pixels across the page, once for each mark.
 fn marked_at(group: Str, x: F64) -> List<Int> {
-  var marked = List<Int>()
-  for tag in group.split('<').filter(tag => attribute(tag, "class") == "window") {
-    if not (0.0 < x - number(tag, "x") < number(tag, "width")) { continue }
-    top = ((number(tag, "y") - 136.0) * 2.0).to_int() else panic("not a number")
-    length = (number(tag, "height") * 2.0).to_int() else panic("not a number")
-    marked += List.filled_by(length, at => top + at)
-  }
-
-  marked.sorted()
+  marks_of(group)
+    .filter(mark => mark.x < x < mark.x + mark.width)
+    .flat_map(mark => List.filled_by(mark.to - mark.from, at => mark.from + at))
+    .sorted()
 }
 
 // Draws a tour on each night around 8 December. The left half of its mark has to have just those of
@@ -48,8 +44,6 @@ fn expect_marks(clock: WallClock, wait: Int, length: Int) {
   }
 }
 
-type Minutes = Int where 0 <= it <= 1440
-
 test "however the clock changes, a mark has each minute of its tour on its own pass, and no other" (
   before: Offset,
   after: Offset,
@@ -72,7 +66,7 @@ test "a mark is on its own pass across noon, and through several changes in a ni
     "08T14:00=+01:00 08T14:01=+02:00",
     "08T13:00=+03:00 08T14:30=+02:00",
   )
-  changes = typed.words().map(word => Change.read("2026-12-{word}") else panic("not a change"))
+  changes = typed.words().map(word => change("2026-12-{word}"))
   (wait, length) = each((0, 9999), (10, 15), (80, 60), (130, 20))
   expect_marks(WallClock("+02:00", changes), wait, length)
 }

@@ -1,4 +1,4 @@
-import ./samples { winding }
+import ./readback { winding }
 
 fn square(side: Size, values: [F64]) -> Grid {
   positions = List.filled_by(side, at => 10.0 * F64(at))

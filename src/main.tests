@@ -1,7 +1,8 @@
 // These tests run the real main on a simulated machine.
 import time
 import server/scenarios { CommandResult, read_file, run_command, write_file }
-import ./samples { day, number }
+import ./readback { marks_of, tooltip_of }
+import ./samples { day }
 import ./sky { Place, Sky }
 
 fn with_tool(scene: fn()) { scenarios.run(main, autostart: false, scene) }
@@ -51,7 +52,7 @@ test "--moonlight is a percentage" with scenarios {
 // Returns the sky over Inari at the start and the end of the winter tour that the command prints.
 fn skies_of_tour(date: Str, arguments: Str) -> List<Sky> {
   chart = run_command("{inari} --from {date} --to {date} {arguments}").stdout
-  times = chart.cut_text("{date}: tour from ").1 else panic("no tour")
+  times = tooltip_of(chart).cut_text("{date}: tour from ").1 else panic("no tour")
   [start, "to", end, ..] = times.words().list() else panic("no times")
   [start, end].map(shown => {
     moment = time.parse("{date}T{shown}:00+02:00") else panic("not a time")
@@ -430,11 +431,8 @@ test "the chart gives the usual start, and its marks and tooltips have moved" wi
       "a tour fits on 3 of 4 nights · 1 off · usual start 20:30 on 3 of 3 tours<"
     )
     expect chart.contains(">Sun 2026-11-08: tour from 20:30 to 23:30 (3 h)<")
-
-    // Noon is 136 pixels down, and an hour is 30.
-    marks = chart.split('<').filter(tag => tag.starts_with(`rect class="window"`))
-    expect marks.map(mark => (number(mark, "y"), number(mark, "height")))
-      == List.filled(3, (136.0 + 8.5 * 30.0, 3.0 * 30.0))
+    expect marks_of(chart).map(mark => mark.times())
+      == ["20:30-23:30", "20:30-23:30", "20:30-23:30"]
   })
 }
 

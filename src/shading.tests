@@ -3,7 +3,8 @@ import tzdata
 import zone { LocalTime }
 import ./clocks { Change, Offset, WallClock }
 import ./contours { Point }
-import ./samples { clock_through, inari, outlines_of, winding }
+import ./readback { outlines_of, winding, y_at }
+import ./samples { Minutes, clock_through, inari }
 import ./season { Request }
 import ./sky { Sky }
 
@@ -63,7 +64,7 @@ test "the bands show the sky at each night's times on the clock" {
       }
 
       seen = request.place.sky_at(moment)
-      point = Point { x: 75.0 + 6.0 * F64(position), y: 136.0 + F64(reading) / 2.0 }
+      point = Point { x: 75.0 + 6.0 * F64(position), y: y_at(reading) }
       bands.expect_sky(point, seen)
     }
   }
@@ -95,8 +96,6 @@ test "the last minutes before the clock goes back aren't shaded with the sky of 
   expect winding(drawn_outlines(svg, "day"), after_three) == 1
 }
 
-type Minutes = Int where 0 <= it <= 1440
-
 test "however the clock jumps, each minute is shaded with the sky of its first pass" (
   before: Offset,
   after: Offset,
@@ -114,7 +113,7 @@ test "however the clock jumps, each minute is shaded with the sky of its first p
       if reading <= latest { continue }
       latest = reading
       bands.expect_sky(
-        Point { x: 75.0 + 6.0 * F64(position), y: 136.25 + F64(reading) / 2.0 },
+        Point { x: 75.0 + 6.0 * F64(position), y: y_at(reading) + 0.25 },
         request.place.sky_at(clocks.moment(night.timeline.start + at) + 30s),
       )
     }

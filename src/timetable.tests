@@ -2,7 +2,8 @@ import ./chart
 import ./clocks { Change, Offset }
 import ./columns
 import ./layout { Layout }
-import ./samples { clock_through, day, hours, inari, nights_off }
+import ./readback { night_groups, tooltip_of }
+import ./samples { Minutes, clock_through, day, hours, inari, nights_off }
 import ./windows { Hours, Step }
 
 // Returns the start, end and length of a tour that fills the working hours, in the polar night.
@@ -33,11 +34,11 @@ test "the calendar's first and last nights have their own dates" {
     == "9999-12-31T23:00-03:30 10000-01-01T01:00-03:30 120"
 }
 
-// The SVG has the tooltip that this line of the list stands for.
-fn expect_tooltip(svg: Str, line: Str) {
+// The tooltip says what this line of the list does.
+fn expect_agreement(tooltip: Str, line: Str) {
   [date, weekday, start, end, minutes, reason] = line.split(',').list() else panic("not six fields")
-  after = svg.cut_text("<title>{weekday} {date}: ").1 else panic("no tooltip")
-  (outcome, change) = after.cut('<').0.cut(';')
+  after = tooltip.strip_prefix("{weekday} {date}: ") else panic("another night's tooltip")
+  (outcome, change) = after.cut(';')
   if reason != "" {
     expect outcome == "no tour ({reason})" and "{start}{end}{minutes}" == ""
     return
@@ -53,15 +54,13 @@ test "the list and the chart agree on every night of an autumn" {
   var request = Request { ..inari("2026-08-20", "2026-10-31"), off: nights_off("Mon") }
   request.terms.step = Step { minutes: 30 }
   request.terms.shortest = 130
-  (csv, svg) = (write(request), chart.draw(request, "Inari"))
+  (csv, groups) = (write(request), night_groups(chart.draw(request, "Inari")))
 
   lines = csv.lines()
   expect lines[1..].map(line => day(line[..10])) == request.first.through(request.last)
-  for line in lines[1..] { expect_tooltip(svg, line) }
+  for at, line in lines[1..] { expect_agreement(tooltip_of(groups[at]), line) }
   expect ["", "off", "twilight", "moon", "step"].all(reason => csv.contains(",{reason}\n"))
 }
-
-type Minutes = Int where 0 <= it <= 1440
 
 test "however the clock changes, the times are the tour's, the tooltip's and on the step" (
   before: Offset,
@@ -80,7 +79,8 @@ test "however the clock changes, the times are the tour's, the tooltip's and on 
 
   for night in season.plan(request) {
     line = row(night, request.clock)
-    expect_tooltip(columns.draw(Layout(1), 0, night, request.clock).text(), line.trim())
+    group = columns.draw(Layout(1), 0, night, request.clock).text()
+    expect_agreement(tooltip_of(group), line.trim())
     :tour(window) = night.outcome else continue
     fields = line.split(',').list()
     for (listed, at) in [(fields[2], window.start), (fields[3], window.end)] {
