@@ -1,72 +1,97 @@
-import ./clocks { Change, Offset }
-import ./readback { marks_of }
-import ./samples { Minutes, change, clock_through, day }
+// Each night's column, its sign if it's a night off, and its tooltip.
+import time
+import ./chart
+import ./readback {
+  attribute, column_of, marks_of, night_groups, number, rectangles, tooltip_of, y_at,
+}
+import ./samples { change, day, hours, inari, nights_off }
+import ./season { Request }
 
-// Returns the minutes after noon that are marked `x` pixels across the page, once for each mark.
-fn marked_at(group: Str, x: F64) -> List<Int> {
-  marks_of(group)
-    .filter(mark => mark.x < x < mark.x + mark.width)
-    .flat_map(mark => List.filled_by(mark.to - mark.from, at => mark.from + at))
-    .sorted()
+test "each night has one column, and a mark only if it has a window" {
+  var request = inari("2028-02-20", "2028-03-03")
+  request.place.latitude = each(90.0, 68.91, 0.0, -90.0)
+  nights = season.plan(request)
+  groups = night_groups(chart.draw(request, "Inari"))
+  expect groups.size == 13
+
+  var edge = 72.0
+  for position, date in request.first.through(request.last) {
+    group = groups[position]
+    column = column_of(group)
+    expect group.contains(" {date}: ") and column.x == edge and column.width > 0.0
+    expect (column.from, column.to) == (0, 1440)
+    edge += column.width
+
+    marks = marks_of(group)
+    expect marks.size == if nights[position].outcome is :no_tour(_) { 0 } else { 1 }
+    expect marks.all(mark => column.x < mark.x and mark.x + mark.width < edge)
+  }
 }
 
-// Draws a tour on each night around 8 December. The left half of its mark has to have just those of
-// its minutes whose time the clock hasn't shown before, and the right those that it won't show
-// again.
-fn expect_marks(clock: WallClock, wait: Int, length: Int) {
-  var showings = Map<Int, List<Int>>()
-  for minute in day("2026-12-05").day_number() * 1440..day("2026-12-12").day_number() * 1440 {
-    showings.get_or_insert(minute + clock.offset_at(minute), []).push(minute)
-  }
+// A jump of more than a day leaves a night with no minutes at all.
+test "however the clock jumps, each night has a column and its marks stay inside it" {
+  (before, after) = each(("-23:59", "+23:59"), ("+23:59", "-23:59"), ("+02:00", "+01:00"))
+  at = each("00:00", "11:30", "12:00", "12:30", "24:00")
+  var request = inari("2026-12-07", "2026-12-10")
+  request.place.latitude = 90.0
+  request.clock = WallClock(before, [change("2026-12-08T{at}={after}")])
+  request.terms.hours = hours("12:00-12:00")
+  request.terms.longest = 9999
 
-  for date in day("2026-12-06").through(day("2026-12-09")) {
-    timeline = clock.night_of(date)
+  svg = chart.draw(request, "The pole")
+  expect night_groups(svg).size == 4
+  boxes = marks_of(svg) + rectangles(svg, "change")
+  expect not boxes.is_empty() and boxes.all(box => 0 <= box.from < box.to <= 1440)
+}
 
-    // No tour has a time from before its night's noon.
-    var start = wait
-    while timeline.readings.get(start) is some(reading) and reading < 0 { start += 1 }
-    var end = start, left = List<Int>(), right = List<Int>()
-    while end < start + length and timeline.readings.get(end) is some(reading) and reading >= 0 {
-      minute = timeline.start + end
-      same_time = showings.get(minute + clock.offset_at(minute)) else panic("never shown")
-      if same_time.first() == minute { left.push(reading) }
-      if same_time.last() == minute { right.push(reading) }
-      end += 1
+test "a night off has a sign down its own column, which the legend and the heading explain" {
+  request = Request { ..inari("2026-12-19", "2026-12-28"), off: nights_off("Mon") }
+  svg = chart.draw(request, "Inari")
+  for position, group in night_groups(svg) {
+    signs = group.split('<').filter(tag => attribute(tag, "class") == "off")
+    if position is not 2 | 9 {
+      expect signs.is_empty()
+      continue
     }
 
-    if end == start { continue }
-    night = Night { date, timeline, outcome: :tour(Window { start, end }) }
-    group = draw(Layout(1), 0, night, clock).text()
-
-    // The mark is from 617 to 627 pixels across.
-    expect [616.9, 617.1, 621.9, 622.1, 626.9, 627.1].map(x => marked_at(group, x))
-      == [[], left.sorted(), left.sorted(), right.sorted(), right.sorted(), []]
+    [sign] = signs else panic("not one sign")
+    (middle, top, bottom) = (column_of(group).middle(), y_at(0), y_at(1440))
+    expect ["x1", "x2", "y1", "y2"].map(name => number(sign, name)) == [middle, middle, top, bottom]
+    ends = group.split('<').filter(tag => attribute(tag, "class") == "off-ends")
+    expect ends.filter_map(tag => attribute(tag, "d"))
+      == ["M{middle},{top}l-3,-6h6zM{middle},{bottom}l-3,6h6z"]
+    expect marks_of(group).is_empty() and tooltip_of(group).ends_with(": no tour (off)")
   }
+
+  expect svg.contains("no tour (moon)") and svg.contains(" of 10 nights · 2 off<")
+  expect svg.count(`class="off"`) == 3 and svg.contains(">Night off<")
+  expect svg.count(`class="off-ends"`) == 3
 }
 
-test "however the clock changes, a mark has each minute of its tour on its own pass, and no other" (
-  before: Offset,
-  after: Offset,
-  minutes: Minutes,
-  wait: Minutes,
-  length: Minutes,
-) {
-  clock = clock_through(before, Change { date: day("2026-12-08"), minutes, offset: after })
-  expect_marks(clock, wait, 2 * length + 1)
+// Reads a time such as 03:30 UTC+02:00, on the night of 8 December 2026.
+fn moment_of(shown: Str, offset: Str) -> Moment {
+  date = if shown < "12:00" { "2026-12-09" } else { "2026-12-08" }
+  time.parse("{date}T{shown}:00{offset.trim_prefix("UTC")}") else panic("not a time")
 }
 
-test "a mark is on its own pass across noon, and through several changes in a night" {
-  typed = each(
-    // Back across noon, from noon, and to noon
-    "08T12:30=+01:00",
-    "08T12:00=+01:00",
-    "08T13:00=+01:00",
-    // Back twice, back and then forward, and back into time that was skipped
-    "08T14:00=+01:00 08T15:01=+00:00",
-    "08T14:00=+01:00 08T14:01=+02:00",
-    "08T13:00=+03:00 08T14:30=+02:00",
-  )
-  changes = typed.words().map(word => change("2026-12-{word}"))
-  (wait, length) = each((0, 9999), (10, 15), (80, 60), (130, 20))
-  expect_marks(WallClock("+02:00", changes), wait, length)
+// The guide copies these times into the bookings.
+test "wherever a tour is around a clock change, its tooltip has its real start and end" {
+  (offset, changed) = each(("+01:00", "03:00 to 02:00"), ("+03:00", "03:00 to 04:00"))
+  clock = WallClock("+02:00", [change("2026-12-09T03:00={offset}")])
+  date = day("2026-12-08")
+  timeline = clock.night_of(date)
+
+  // The clock changes at minute 900.
+  edges = [600, 720, 899, 900, 901, 960, 1000]
+  for at, start in edges {
+    for end in edges[at + 1..] {
+      night = Night { date, timeline, outcome: :tour(Window { start, end }) }
+      tooltip = tooltip_of(draw(Layout(1), 0, night, clock).text())
+      ["Tue", "2026-12-08:", "tour", "from", from, from_offset, "to", to, to_offset, ..] =
+        tooltip.words().list() else panic("no times")
+      expect moment_of(from, from_offset) == date.start_of_day() + 10h + 1m * start
+      expect moment_of(to, to_offset) == date.start_of_day() + 10h + 1m * end
+      expect tooltip.ends_with("; the clock goes from {changed}")
+    }
+  }
 }
