@@ -26,6 +26,19 @@ test "a --change can go back to the --zone offset, and be typed first" with scen
   })
 }
 
+// 21:00 on this clock is midnight in UTC.
+test "a --change after the year 9999 in UTC is accepted, and doesn't move the clock"
+    with scenarios {
+  (when, offset) = each(("20:59", "-04:00"), ("21:00", "-03:00"), ("23:00", "-03:00"))
+  clock = "--zone -03:00 --change 9999-12-31T{when}=-04:00"
+  terms = "--hours 23:30-01:00 --moonlight 100"
+  with_tool(() => {
+    expect_list("--lat 90 --lon 0 {clock} --from 9999-12-31 --to 9999-12-31 {terms}", [
+      "9999-12-31,Fri,9999-12-31T23:30{offset},10000-01-01T01:00{offset},90,",
+    ])
+  })
+}
+
 test "a --change with the wrong year gets a warning" with scenarios {
   with_tool(() => {
     expect_list(

@@ -45,6 +45,17 @@ test "a night off with the wrong year gets a warning, and so does a range after 
   })
 }
 
+test "a range of one date is named once in its warning" with scenarios {
+  terms = "--longest 2h --usual 24:00 --off 2027-06-01..2027-06-01 --list"
+  with_tool(() => {
+    expect_list(
+      "{inari} {new_moon} {terms}",
+      ["2026-12-08,Tue,2026-12-09T00:00+02:00,2026-12-09T02:00+02:00,120,"],
+      stderr: warning("--off 2027-06-01"),
+    )
+  })
+}
+
 test "a weekday, a range that reaches the chart and a change on its last morning get no warning"
     with scenarios {
   clock = "--zone +03:00 --change 2026-10-25T04:00=+02:00"

@@ -60,9 +60,10 @@ test "the limit counts nights, whatever the year and its leap days" with scenari
   })
 }
 
-test "a second --hours is refused, and so is the same --step again" with scenarios {
+test "a second --hours or --out is refused, and so is the same --step again" with scenarios {
   (typed, option) = each(
     ("--hours 18:00-20:00 --hours 22:00-02:00", "--hours"),
+    ("-o a.svg --out b.svg", "--out"),
     ("--step 30m --step 30m", "--step"),
   )
   with_tool(() => expect_refusal("{inari} {november_night} {typed}", "{option} was given twice"))
