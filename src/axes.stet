@@ -1,9 +1,10 @@
 // Draws the dates, the hours and the edges of the working hours.
 import markup
 import time
-import ./clocks { after_noon_text, day_minutes }
+import ./clocks { reading_text }
 import ./layout { Layout }
 import ./season { Night }
+import ./times { SinceNoon, next_noon }
 import ./windows { Hours }
 
 // Columns this wide have room for a number each.
@@ -16,7 +17,7 @@ pub fn label(class: Str, x: F64, y: F64, text: Str) -> Html {
     """
 }
 
-fn level_line(class: Str, page: Layout, reading: Int) -> Html {
+fn level_line(class: Str, page: Layout, reading: SinceNoon) -> Html {
   """
     <path class="{class}" d="M{layout.left},{layout.y(reading)}H{page.right()}"/>
 
@@ -32,11 +33,11 @@ fn upright_line(class: Str, x: F64, overhang: Int) -> Html {
 
 pub fn hours(page: Layout) -> Html {
   var parts = List<Html>()
-  for reading in 0..=day_minutes by 60 {
+  for reading in 0..=next_noon by 60 {
     is_major = reading % 360 == 0
     weight = if is_major { " major" } else { "" }
     baseline = layout.y(reading) + 4.0
-    text = after_noon_text(reading)
+    text = reading_text(reading)
     parts.push(level_line("grid{weight}", page, reading))
     parts.push(label("end{weight}", F64(layout.left - 10), baseline, text))
     parts.push(label("start{weight}", F64(page.right() + 10), baseline, text))
@@ -54,8 +55,8 @@ pub fn working_hours(page: Layout, working: Hours) -> Html {
   if working.start == working.end { return "" }
 
   // Noon is at both ends of a column. Work starts at the top one, and ends at the bottom one.
-  start = (working.start + day_minutes / 2) % day_minutes
-  end = (working.end + day_minutes / 2 - 1) % day_minutes + 1
+  start = working.start.since_noon()
+  end = if working.end.since_noon() == 0 { next_noon } else { working.end.since_noon() }
   "{level_line("working", page, start)}{level_line("working", page, end)}"
 }
 

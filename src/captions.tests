@@ -1,6 +1,7 @@
 import ./clocks
 import ./readback { attribute, number }
 import ./samples { hours, inari, nights_off, usual_start }
+import ./times { SinceMidnight }
 import ./timetable
 
 test "the heading gives the place, the dates, the clock and the count of tours" {
@@ -69,7 +70,7 @@ test "the heading counts just the tours whose listed start is the usual time" (
   usual: HalfHour,
   is_moon_allowed: Bool,
 ) {
-  shown = clocks.clock_time_text(usual * 30)
+  shown = clocks.clock_time_text(SinceMidnight(usual * 30))
   var request = Request {
     ..inari("2028-10-26", "2028-10-31"),
     usual: usual_start(shown),

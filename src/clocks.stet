@@ -2,44 +2,38 @@
 import time { Date }
 import tzdata
 import zone
+import ./times { LocalMinute, Offset, SinceMidnight, SinceNoon, day_minutes, moment, next_noon }
 
-pub const day_minutes = 1440
-const noon = 720
-
-// How many minutes the clock is ahead of UTC.
-pub type Offset = Int where -day_minutes < it < day_minutes
-
-// Reads HH:MM, from 00:00 to 24:00, as minutes since midnight.
-pub fn parse_clock_time(text: Str) -> Int? {
+// Reads HH:MM, from 00:00 to 24:00.
+pub fn parse_clock_time(text: Str) -> SinceMidnight? {
   (hours, some(minutes)) = text.cut(':') else return none
   if hours.size != 2 or minutes.size != 2 { return none }
   hour = Int(try hours.parse_digits(10))
   minute = Int(try minutes.parse_digits(10))
-  if minute < 60 and hour * 60 + minute <= day_minutes { hour * 60 + minute } else { none }
+  if minute < 60 { SinceMidnight.of(hour * 60 + minute) } else { none }
 }
 
-pub fn clock_time_text(minutes: Int) -> Text {
+pub fn clock_time_text(time_of_day: SinceMidnight) -> Text { hours_and_minutes(Int(time_of_day)) }
+
+fn hours_and_minutes(minutes: Int) -> Text {
   "{(minutes / 60).zero_pad(2)}:{(minutes % 60).zero_pad(2)}"
 }
 
-// Returns what the clock shows this many minutes after noon.
-pub fn after_noon_text(minutes: Int) -> Text {
-  clock_time_text((noon + minutes).floor_mod(day_minutes))
-}
+pub fn reading_text(reading: SinceNoon) -> Text { clock_time_text(reading.since_midnight()) }
 
 fn parse_offset(text: Str) -> Offset? {
-  if text.strip_prefix("-") is some(behind) { return Offset.of(-(try parse_clock_time(behind))) }
-  Offset.of(try parse_clock_time(try text.strip_prefix("+")))
+  if text.strip_prefix("-") is some(behind) { return Offset.of(-Int(try parse_clock_time(behind))) }
+  Offset.of(Int(try parse_clock_time(try text.strip_prefix("+"))))
 }
 
 pub fn offset_text(offset: Offset) -> Text {
-  (if offset < 0 { "-" } else { "+" }) + clock_time_text(offset.abs())
+  (if offset < 0 { "-" } else { "+" }) + hours_and_minutes(offset.abs())
 }
 
-// When the clock reaches `minutes` past midnight on `date`, it's set to a new offset.
-pub data Change { date: Date, minutes: Int, offset: Offset } where 0 <= minutes <= day_minutes
+// When the clock reaches `time_of_day` on `date`, it's set to a new offset.
+pub data Change { date: Date, time_of_day: SinceMidnight, offset: Offset }
 
-pub fn Change.when_text(self) -> Text { "{@date}T{clock_time_text(@minutes)}" }
+pub fn Change.when_text(self) -> Text { "{@date}T{clock_time_text(@time_of_day)}" }
 
 pub Change is Shown {
   fn text(self) -> Text { "{@when_text()}={offset_text(@offset)}" }
@@ -53,13 +47,13 @@ pub Change is FromText {
     (date, some(time_of_day)) = when.cut('T') else return none
     Change {
       date: try Date.parse(date),
-      minutes: try parse_clock_time(time_of_day),
+      time_of_day: try parse_clock_time(time_of_day),
       offset: try parse_offset(offset),
     }
   }
 }
 
-fn Change.reading(self) -> Int { @date.day_number() * day_minutes + @minutes }
+fn Change.due(self) -> LocalMinute { @time_of_day.on(@date) }
 
 pub type ClockError = unknown_zone | zone_has_changes | changes_overlap | changes_nothing(Change)
 
@@ -90,13 +84,13 @@ pub fn WallClock.new(name: Str, changes: [Change] = []) -> WallClock {
   }
 
   var steps = List<(Moment, zone.Offset)>(), offset = first, first_idle: Change? = none
-  var last_minute = Int.min_value(), last_reading = Int.min_value()
-  in_order = changes.sorted_by(change => change.reading())
+  var last_minute = Int.min_value(), last_due = LocalMinute(Int.min_value())
+  in_order = changes.sorted_by(change => change.due())
   for at, change in in_order {
     invariant if at == 0 {
       offset == first
     } else {
-      offset == in_order[at - 1].offset and last_reading == in_order[at - 1].reading()
+      offset == in_order[at - 1].offset and last_due == in_order[at - 1].due()
     }
 
     invariant if first_idle is none {
@@ -104,18 +98,18 @@ pub fn WallClock.new(name: Str, changes: [Change] = []) -> WallClock {
     }
 
     invariant every i in 0..at {
-      every j in 0..i { in_order[j].reading() < in_order[i].reading() }
+      every j in 0..i { in_order[j].due() < in_order[i].due() }
     }
 
-    minute = change.reading() - offset
+    minute = change.due().real_minute(offset)
     is_skipped = minute <= last_minute
-    repeats_last = min(change.reading(), minute + change.offset) <= last_reading
+    repeats_last = min(change.due(), times.local_minute(minute, change.offset)) <= last_due
     if is_skipped or repeats_last { fail ClockError.changes_overlap }
     if change.offset == offset and first_idle is none { first_idle = change }
     steps.push((moment(minute), zone_offset(change.offset)))
     offset = change.offset
     last_minute = minute
-    last_reading = change.reading()
+    last_due = change.due()
   }
 
   // This waits until the end, since an overlap is reported first even if it comes later.
@@ -127,9 +121,6 @@ pub fn WallClock.new(name: Str, changes: [Change] = []) -> WallClock {
   }
 }
 
-// In this program a `minute` is a real one, counted from the start of 1970 in UTC.
-pub fn moment(minute: Int) -> Moment { Moment.from_seconds(minute * 60) }
-
 // The odd seconds of old local mean times are dropped.
 pub fn WallClock.offset_at(self, minute: Int) -> Offset {
   claim result == offset_on(self, minute)
@@ -138,25 +129,26 @@ pub fn WallClock.offset_at(self, minute: Int) -> Offset {
   Offset.of(seconds.floor_div(60)) else panic("no zone is a whole day from UTC")
 }
 
-// Returns what the clock shows at `minute`, in minutes after noon on the day with this number.
-fn WallClock.after_noon(self, day: Int, minute: Int) -> Int {
-  minute + @offset_at(minute) - (day * day_minutes + noon)
+// Returns what the clock shows at `minute`, counted from noon on the day with this number.
+fn WallClock.reading_at(self, day: Int, minute: Int) -> SinceNoon {
+  times.local_minute(minute, @offset_at(minute)).since_noon_on(day)
 }
 
 // Returns the first minute at which the clock has reached noon on the day with this number.
 fn WallClock.first_noon(self, day: Int) -> Int {
   claim is_first_noon(result, self, day)
 
-  var minute = day * day_minutes + noon - day_minutes
-  while @after_noon(day, minute) < 0 { minute += 1 }
+  // No zone is a whole day ahead of UTC.
+  var minute = times.noon_on(day).real_minute(0) - day_minutes
+  while @reading_at(day, minute) < 0 { minute += 1 }
   minute
 }
 
 // The real minutes from one noon to the next. There are 1,440, unless the clock changes.
 pub data Timeline {
   start: Int,
-  // What the clock shows at `start` and at each minute after it, in minutes after noon.
-  readings: List<Int>,
+  // What the clock shows at `start` and at each minute after it.
+  readings: List<SinceNoon>,
 }
 
 pub fn WallClock.night_of(self, date: Date) -> Timeline {
@@ -164,35 +156,35 @@ pub fn WallClock.night_of(self, date: Date) -> Timeline {
   claim is_first_noon(result.start, self, date.day_number())
   claim is_first_noon(result.start + result.readings.size, self, date.day_number() + 1)
   claim every at, reading in result.readings {
-    reading == shown_at(self, date.day_number(), result.start + at)
+    Int(reading) == shown_at(self, date.day_number(), result.start + at)
   }
 
   day = date.day_number()
   start = @first_noon(day)
-  var readings = List<Int>()
-  for minute in start..@first_noon(day + 1) { readings.push(@after_noon(day, minute)) }
+  var readings = List<SinceNoon>()
+  for minute in start..@first_noon(day + 1) { readings.push(@reading_at(day, minute)) }
   Timeline { start, readings }
 }
 
 // Returns the first minute at which the clock shows `reading` or something later.
-pub fn Timeline.minute_reaching(self, reading: Int) -> Int {
+pub fn Timeline.minute_reaching(self, reading: SinceNoon) -> Int {
   @start + (@readings.find_where(shown => shown >= reading) else @readings.size)
 }
 
-// A time on the clock, in minutes after a night's noon, and the offset that the clock has then.
-pub data ShownTime { reading: Int, offset: Offset }
+// A time on the clock, and the offset that the clock has then.
+pub data ShownTime { reading: SinceNoon, offset: Offset }
 
-// The clock reaches `from` and is set to `to`. Both are in minutes after noon.
-pub data Jump { from: Int, to: Int }
+// The clock reaches `from` and is set to `to`.
+pub data Jump { from: SinceNoon, to: SinceNoon }
 
 pub fn Timeline.jumps(self) -> List<Jump> {
-  var jumps = List<Jump>(), expected = 0
+  var jumps = List<Jump>(), expected = SinceNoon(0)
   for reading in @readings {
     if reading != expected { jumps.push(Jump { from: expected, to: reading }) }
     expected = reading + 1
   }
 
-  if expected != day_minutes { jumps.push(Jump { from: expected, to: day_minutes }) }
+  if expected != next_noon { jumps.push(Jump { from: expected, to: next_noon }) }
   jumps
 }
 
@@ -275,15 +267,13 @@ pub spec fn is_on_pass(pass: Pass, clock: WallClock, minute: Int) -> Bool {
 
 // A change's offset is that of the latest change before it, or the starting one if there's none.
 spec fn is_idle(change: Change, start: Offset, changes: [Change]) -> Bool {
-  if every other in changes { other.reading() >= change.reading() } {
+  if every other in changes { other.due() >= change.due() } {
     change.offset == start
   } else {
     any previous in changes {
       previous.offset == change.offset
-        and previous.reading() < change.reading()
-        and every other in changes {
-          not (previous.reading() < other.reading() < change.reading())
-        }
+        and previous.due() < change.due()
+        and every other in changes { not (previous.due() < other.due() < change.due()) }
     }
   }
 }

@@ -3,7 +3,7 @@ import ./samples { Minutes, change, clock_through, day }
 test "an ordinary night runs from local noon for 24 hours" {
   night = WallClock("Europe/Helsinki").night_of(day("2026-12-21"))
   expect time.format(moment(night.start)) == "2026-12-21T10:00:00.000Z"
-  expect night.readings == List.filled_by(1440, i => i)
+  expect night.readings == List.filled_by(1440, i => SinceNoon(i))
   expect night.jumps().is_empty()
 }
 
@@ -53,8 +53,7 @@ test "each minute is in one night, however the clock is changed" (
   after: Offset,
   minutes: Minutes,
 ) {
-  given = Change { date: day("2027-01-10"), minutes, offset: after }
-  clock = clock_through(before, given)
+  clock = clock_through(before, day("2027-01-10"), minutes, after)
   var end = clock.night_of(day("2027-01-07")).start
   for date in day("2027-01-07").through(day("2027-01-13")) {
     night = clock.night_of(date)
@@ -69,7 +68,7 @@ test "a change by hand happens at the minute that's given, from the old offset t
   after: Offset,
   minutes: Minutes,
 ) {
-  clock = clock_through(before, Change { date: day("1970-01-01"), minutes, offset: after })
+  clock = clock_through(before, day("1970-01-01"), minutes, after)
   changes_at = minutes - before
   expect [-9999, -1, 0, 9999].map(later => clock.offset_at(changes_at + later))
     == [before, before, after, after]
@@ -91,7 +90,8 @@ test "every time from 00:00 to 24:00 is read, and no other" {
   for digits in 0..10_000 {
     text = digits.zero_pad(4)
     is_time = digits % 100 < 60 and digits <= 2400
-    expect parse_clock_time("{text[..2]}:{text[2..]}") == if is_time { expected } else { none }
+    expect parse_clock_time("{text[..2]}:{text[2..]}")
+      == if is_time { SinceMidnight(expected) } else { none }
     if is_time { expected += 1 }
   }
 }
@@ -116,18 +116,22 @@ fn run_clock(first: Offset, changes: [Change]) -> Run? {
   var offset = first, run = Run { offsets: [], idle: [] }, made = List<Int>()
   for minute in -10..20 {
     reached = minute + offset
-    if not made.has(reached) and changes.first_where(due => due.minutes == reached) is some(due) {
+    if not made.has(reached)
+        and changes.first_where(due => Int(due.time_of_day) == reached) is some(due) {
       offset = due.offset
       made.push(reached)
       if minute + offset == reached { run.idle.push(due) }
     }
 
     shown = minute + offset
-    if made.last() != shown and changes.any(other => other.minutes == shown) { return none }
+    if made.last() != shown and changes.any(other => Int(other.time_of_day) == shown) {
+      return none
+    }
+
     run.offsets.push(offset)
   }
 
-  if made == changes.map(given => given.minutes).sorted() { run } else { none }
+  if made == changes.map(given => Int(given.time_of_day)).sorted() { run } else { none }
 }
 
 fn refusal(name: Str, changes: [Change]) -> Text {
@@ -140,7 +144,12 @@ test "several changes each move the clock, or are refused if they overlap or one
   resets: Resets,
 ) {
   name = offset_text(first)
-  changes = resets.map(((minutes, offset)) => Change { date: day("1970-01-01"), minutes, offset })
+  changes = resets.map(((tick, offset)) => Change {
+    date: day("1970-01-01"),
+    time_of_day: SinceMidnight(tick),
+    offset,
+  })
+
   run = run_clock(first, changes) else {
     expect WallClock(name, changes) fails :changes_overlap
     return

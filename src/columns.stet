@@ -1,8 +1,9 @@
 // Draws each night's column, with the mark for its window and a tooltip that has the exact times.
 import markup
-import ./clocks { Pass, Timeline, WallClock, after_noon_text, day_minutes }
+import ./clocks { Pass, Timeline, WallClock, reading_text }
 import ./layout { Layout }
 import ./season { Night }
+import ./times { SinceNoon, next_noon }
 import ./windows { Window }
 
 const max_mark_width = 10.0
@@ -16,8 +17,8 @@ pub fn length_text(minutes: Int) -> Text {
   }
 }
 
-// A part of a column, in minutes after noon.
-data Stretch { from: Int, to: Int, pass: Pass = :only }
+// A part of a column.
+data Stretch { from: SinceNoon, to: SinceNoon, pass: Pass = :only }
 
 // A tour is one stretch, unless the clock changes during it, or repeats some of its times.
 fn stretches(timeline: Timeline, tour: Window, clock: WallClock) -> List<Stretch> {
@@ -80,8 +81,8 @@ pub fn off_sign(x: F64, top: Int, bottom: Int) -> Html {
 
 fn tour_text(night: Night, window: Window, clock: WallClock) -> Text {
   (from, to) = night.times_of(window, clock)
-  var start = after_noon_text(from.reading)
-  var end = after_noon_text(to.reading)
+  var start = reading_text(from.reading)
+  var end = reading_text(to.reading)
   if not night.timeline.jumps().is_empty() {
     // On such a night a time alone could mean either of two moments.
     start += " UTC{clocks.offset_text(from.offset)}"
@@ -99,7 +100,7 @@ fn tooltip(night: Night, clock: WallClock) -> Text {
 
   var text = "{night.weekday_text()} {night.date}: {tour}"
   for jump in night.timeline.jumps() {
-    text += "; the clock goes from {after_noon_text(jump.from)} to {after_noon_text(jump.to)}"
+    text += "; the clock goes from {reading_text(jump.from)} to {reading_text(jump.to)}"
   }
 
   text
@@ -125,7 +126,7 @@ pub fn draw(page: Layout, position: Int, night: Night, clock: WallClock) -> Html
 
   left = F64(page.column_left(position))
   width = F64(page.column_width)
-  var parts: List<Html> = [box("column", left, width, Stretch { from: 0, to: day_minutes })]
+  var parts: List<Html> = [box("column", left, width, Stretch { from: 0, to: next_noon })]
   for jump in night.timeline.jumps() {
     // A clock can be set back to before noon, which is above the chart.
     changed = Stretch { from: max(min(jump.from, jump.to), 0), to: max(jump.from, jump.to) }

@@ -1,5 +1,5 @@
 // Where dates and times are on the page, in pixels.
-import ./clocks { day_minutes }
+import ./times { SinceNoon, day_minutes }
 
 pub const left = 72
 pub const top = 136
@@ -34,5 +34,4 @@ pub fn Layout.column_left(self, night: Int) -> Int { left + night * @column_widt
 // `nights` counts from the middle of the first column.
 pub fn Layout.x(self, nights: F64) -> F64 { F64(left) + (nights + 0.5) * F64(@column_width) }
 
-// `reading` is in minutes after noon.
-pub fn y(reading: Int) -> F64 { F64(top) + F64(reading * height) / F64(day_minutes) }
+pub fn y(reading: SinceNoon) -> F64 { F64(top) + F64(Int(reading) * height) / F64(day_minutes) }

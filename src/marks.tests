@@ -1,12 +1,13 @@
 // A tour's mark is at its times, and in the half for each pass of the clock.
 import zone
 import ./chart
-import ./clocks { Change, Offset, WallClock }
+import ./clocks { WallClock }
 import ./columns
 import ./layout { Layout }
 import ./readback { column_of, marks_of, night_groups, number, rectangles, tooltip_of }
 import ./samples { Minutes, change, clock_through, day, hours, inari, usual_start }
 import ./season { Night, Request }
+import ./times { Offset }
 import ./windows { Window }
 
 // Returns each mark's distance from the middle of its column, its width, and its times.
@@ -74,14 +75,14 @@ test "a mark goes twice through the hour that the clock repeats" {
 }
 
 test "a mark follows a change of a single minute" {
-  (offset, times) = each(
+  (offset, spans) = each(
     ("+01:59", "02:00-02:59 02:59-03:00 02:59-03:00 03:00-04:30"),
     ("+02:01", "02:00-03:00 03:01-04:30"),
   )
   var request = inari("2026-12-08", "2026-12-08")
   request.clock = WallClock("+02:00", [change("2026-12-09T03:00={offset}")])
   request.terms.hours = hours("02:00-04:30")
-  expect marks_of(chart.draw(request, "Inari")).map(mark => mark.times()).join(" ") == times
+  expect marks_of(chart.draw(request, "Inari")).map(mark => mark.times()).join(" ") == spans
 }
 
 test "a tour that starts within a repeated hour isn't marked before its start" {
@@ -145,8 +146,8 @@ fn expect_marks(clock: WallClock, wait: Int, length: Int) {
     while end < start + length and timeline.readings.get(end) is some(reading) and reading >= 0 {
       minute = timeline.start + end
       same_time = showings.get(minute + clock.offset_at(minute)) else panic("never shown")
-      if same_time.first() == minute { left.push(reading) }
-      if same_time.last() == minute { right.push(reading) }
+      if same_time.first() == minute { left.push(Int(reading)) }
+      if same_time.last() == minute { right.push(Int(reading)) }
       end += 1
     }
 
@@ -167,7 +168,7 @@ test "however the clock changes, a mark has each minute of its tour on its own p
   wait: Minutes,
   length: Minutes,
 ) {
-  clock = clock_through(before, Change { date: day("2026-12-08"), minutes, offset: after })
+  clock = clock_through(before, day("2026-12-08"), minutes, after)
   expect_marks(clock, wait, 2 * length + 1)
 }
 

@@ -1,14 +1,14 @@
 // Draws a small moon above each night on which the moon is new, full or at a quarter.
 import markup
-import ./clocks
 import ./layout { Layout }
 import ./season { Night }
 import ./sky { Phase, Place }
+import ./times
 
 fn phase_during(night: Night) -> Phase? {
   timeline = night.timeline
-  after = sky.latest_phase(clocks.moment(timeline.start + timeline.readings.size))
-  if sky.latest_phase(clocks.moment(timeline.start)) == after { none } else { after }
+  after = sky.latest_phase(times.moment(timeline.start + timeline.readings.size))
+  if sky.latest_phase(times.moment(timeline.start)) == after { none } else { after }
 }
 
 // The lit part, as path data that starts from the top of a disk of radius 5.

@@ -1,9 +1,10 @@
 // The inputs that the tests of several modules share.
 import time { Date }
-import ./clocks { Change, Offset, WallClock }
+import ./clocks { Change, WallClock }
 import ./season { Request }
 import ./sky { Place }
 import ./time_off { TimeOff }
+import ./times { Offset, SinceMidnight }
 import ./windows { Hours, Step, Terms, UsualStart }
 
 // Up to a whole day, for tests with generated inputs.
@@ -18,9 +19,15 @@ pub fn nights_off(typed: Str) -> List<TimeOff> {
   typed.words().map(word => TimeOff.read(word) else panic("not time off"))
 }
 
-// Returns a clock that goes from `before` to the offset of `change`, even if they're the same.
-pub fn clock_through(before: Offset, change: Change) -> WallClock {
-  WallClock(clocks.offset_text(before), if change.offset == before { [] } else { [change] })
+// Returns a clock that goes from `before` to `after` at this time, even if they're the same.
+pub fn clock_through(
+  before: Offset,
+  date: Date,
+  since_midnight: Minutes,
+  after: Offset,
+) -> WallClock {
+  given = Change { date, time_of_day: SinceMidnight(since_midnight), offset: after }
+  WallClock(clocks.offset_text(before), if after == before { [] } else { [given] })
 }
 
 pub fn inari(first: Str, last: Str) -> Request {

@@ -4,6 +4,7 @@ import zone
 import ./clocks { ShownTime, Timeline, WallClock }
 import ./sky { Place, Sky }
 import ./time_off { TimeOff }
+import ./times
 import ./windows { Glow, Minute, Outcome, Terms, UsualStart, Window }
 
 // `first` and `last` are the dates on which the first and last nights begin.
@@ -50,7 +51,7 @@ const height_margin = 0.05
 fn cautious_sky(place: Place, minute: Int) -> Sky {
   claim identical(result, raised_sky(place, minute))
 
-  seen = place.sky_at(clocks.moment(minute))
+  seen = place.sky_at(times.moment(minute))
   Sky {
     ..seen,
     sun_height: seen.sun_height + height_margin,
@@ -136,8 +137,8 @@ fn plan_night(request: Request, date: Date) -> Night {
 
   // The guide never has to round a tour's times by hand.
   claim if result.outcome is :tour(window) {
-    windows.is_on_step(request.terms.step, result.timeline.readings[window.start])
-      and windows.is_on_step(request.terms.step, result.timeline.readings[window.end - 1] + 1)
+    windows.is_on_step(request.terms.step, Int(result.timeline.readings[window.start]))
+      and windows.is_on_step(request.terms.step, Int(result.timeline.readings[window.end - 1]) + 1)
   }
 
   proof margin_is_safe(request.terms.max_sun_height)
@@ -178,12 +179,12 @@ spec fn is_same_but_for_start(outcome: Outcome, other: Outcome) -> Bool {
 
 // `WallClock.night_of` claims this of every minute of a night.
 spec fn follows_clock(night: Night, clock: WallClock, at: Int) -> Bool {
-  night.timeline.readings[at]
+  Int(night.timeline.readings[at])
     == clocks.shown_at(clock, night.date.day_number(), night.timeline.start + at)
 }
 
 spec fn real_minute(evening: Date, shown: ShownTime) -> Int {
-  evening.day_number() * 1440 + 720 + shown.reading - shown.offset
+  evening.day_number() * 1440 + 720 + Int(shown.reading) - shown.offset
 }
 
 spec fn sky_on(place: Place, minute: Int) -> Sky { place.sky_at(Moment.from_seconds(minute * 60)) }

@@ -2,6 +2,7 @@ import time { TimeOfDay }
 import tzdata
 import zone as zones { LocalTime }
 import ./samples { day, hours, inari, nights_off, usual_start }
+import ./times { SinceNoon }
 import ./windows { Hours, Reason, Step }
 
 // Returns the first and last minutes of the first night's window, by the clock.
@@ -9,7 +10,7 @@ fn first_tour(request: Request) -> Text? {
   night = plan(request)[0]
   :tour(window) = night.outcome else return none
   readings = night.timeline.readings[window.start..window.end]
-  [readings[0], readings[readings.size - 1]].map(at => clocks.after_noon_text(at)).join(" ")
+  [readings[0], readings[readings.size - 1]].map(at => clocks.reading_text(at)).join(" ")
 }
 
 test "the midnight sun leaves every night, and no window" {
@@ -55,7 +56,7 @@ test "under a climbing moon, the window waits for the twilight to fade, and no l
   request = any_light("2026-10-28", "14:00-00:00")
   night = plan(request)[0]
   :tour(window) = night.outcome else panic("no window")
-  at_start = request.place.sky_at(clocks.moment(night.timeline.start + window.start))
+  at_start = request.place.sky_at(times.moment(night.timeline.start + window.start))
   expect -18.0 < at_start.sun_height < -12.0
 }
 
@@ -153,11 +154,8 @@ fn Outing.request(self, shortest: Int, longest: Int, step: Int = 1) -> Request {
 
 fn is_off_duty(working: Hours, rules: zones.Zone, instant: Moment) -> Bool {
   shown = rules.to_local(instant).time.ms_since_midnight() / 60_000
-  if working.start < working.end {
-    shown < working.start or shown >= working.end
-  } else {
-    working.end <= shown < working.start
-  }
+  (start, end) = (Int(working.start), Int(working.end))
+  if start < end { shown < start or shown >= end } else { end <= shown < start }
 }
 
 // This looks between the minutes that the program works out, and asks the zone for the time.
@@ -169,7 +167,7 @@ test "at every instant of a window it's dark enough and the guide is at work" (o
   :tour(window) = night.outcome else return
 
   for second in window.start * 60..window.end * 60 by 37 {
-    instant = clocks.moment(night.timeline.start) + 1s * second
+    instant = times.moment(night.timeline.start) + 1s * second
     seen = request.place.sky_at(instant)
     expect seen.sun_height <= terms.max_sun_height and seen.moonlight() <= terms.max_moonlight
     expect not is_off_duty(terms.hours, rules, instant)
@@ -322,7 +320,7 @@ fn start_by_usual(request: Request, date: Date, found: Moment, minutes: Int) -> 
   usual = request.usual else return found
   rules = rules_of(request.clock.name)
   noon = LocalTime { date, time: TimeOfDay { hour: 12, minute: 0, second: 0, ms: 0 } }
-  wanted = noon.plus(1m * usual.reading) else panic("no next day")
+  wanted = noon.plus(1m * Int(usual.reading)) else panic("no next day")
   around = List.filled_by(4 * 1440, at => found - 48h + 1m * at)
   start = around.first_where(instant => rules.to_local(instant) == wanted) else return found
 
@@ -347,7 +345,7 @@ fn expect_usual_starts(request: Request) -> Int {
     }
 
     :tour(window) = night.outcome else panic("the tour was lost")
-    (noon, minutes) = (clocks.moment(night.timeline.start), found.end - found.start)
+    (noon, minutes) = (times.moment(night.timeline.start), found.end - found.start)
     expect window.end - window.start == minutes
     expect noon + 1m * window.start
       == start_by_usual(request, night.date, noon + 1m * found.start, minutes)
@@ -386,7 +384,10 @@ test "around a clock change, a tour goes by the first time that the clock shows 
 
   var moved = 0
   for reading in 720..=980 by 20 {
-    moved += expect_usual_starts(Request { ..request, usual: UsualStart { reading } })
+    moved += expect_usual_starts(Request {
+      ..request,
+      usual: UsualStart { reading: SinceNoon(reading) },
+    })
   }
 
   expect moved > 0

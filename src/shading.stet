@@ -1,10 +1,11 @@
 // Draws the curved bands of daylight, twilight and moonlight.
 import markup
-import ./clocks { Timeline, day_minutes }
+import ./clocks { Timeline }
 import ./contours { Grid }
 import ./layout { Layout }
 import ./season { Night }
 import ./sky { Place }
+import ./times { SinceNoon, next_noon }
 
 pub const night_color: Str = "#070b1a"
 pub const moon_color: Str = "#ffe9a8"
@@ -25,17 +26,16 @@ pub const moon_opacity = 0.19
 const row_minutes = 5
 const max_slice_pixels = 4
 
-// `reading` is in minutes after noon.
-data Row { reading: Int, is_before_jump: Bool = false }
+data Row { reading: SinceNoon, is_before_jump: Bool = false }
 
 // The sky is blended from row to row, so each end of a clock's jump has a row on either side of it.
 fn rows_for(nights: [Night]) -> List<Row> {
-  var jump_ends = Set<Int>(), rows = List<Row>()
+  var jump_ends = Set<SinceNoon>(), rows = List<Row>()
   for night in nights {
     for jump in night.timeline.jumps() { jump_ends.extend([jump.from, jump.to]) }
   }
 
-  for reading in 0..=day_minutes {
+  for reading in 0..=next_noon {
     if jump_ends.has(reading) { rows.push(Row { reading, is_before_jump: true }) }
     if jump_ends.has(reading) or reading % row_minutes == 0 { rows.push(Row { reading }) }
   }
@@ -60,7 +60,7 @@ fn sample(page: Layout, place: Place, nights: [Night]) -> Grids {
   slices = 2 * page.column_width.ceil_div(2 * max_slice_pixels)
   var xs = List<F64>(), sun_heights = List<F64>(), moonlights = List<F64>()
   for position, night in nights {
-    moments = rows.map(row => clocks.moment(row.minute_in(night.timeline)))
+    moments = rows.map(row => times.moment(row.minute_in(night.timeline)))
     for slice in 0..=slices {
       drift = F64(slice) / F64(slices) - 0.5
       xs.push(page.x(F64(position) + drift))

@@ -1,12 +1,13 @@
 import time { TimeOfDay }
 import tzdata
 import zone { LocalTime }
-import ./clocks { Change, Offset, WallClock }
+import ./clocks { WallClock }
 import ./contours { Point }
 import ./readback { outlines_of, winding, y_at }
 import ./samples { Minutes, clock_through, inari }
 import ./season { Request }
 import ./sky { Sky }
+import ./times { Offset }
 
 fn drawn_outlines(svg: Str, class: Str) -> List<List<Point>> {
   outlines_of(svg.cut_text("<path class=\"{class}\"").1 else panic("no such band"))
@@ -102,19 +103,19 @@ test "however the clock jumps, each minute is shaded with the sky of its first p
   minutes: Minutes,
 ) {
   var request = inari("2026-10-23", "2026-10-24")
-  request.clock = clock_through(before, Change { date: request.last, minutes, offset: after })
+  request.clock = clock_through(before, request.last, minutes, after)
   nights = season.plan(request)
   svg = draw(Layout { nights: 2, column_width: 6 }, request.place, nights).into_text()
   bands = read_bands(svg)
 
   for position, night in nights {
-    var latest = -1
+    var latest = SinceNoon(-1)
     for at, reading in night.timeline.readings {
       if reading <= latest { continue }
       latest = reading
       bands.expect_sky(
-        Point { x: 75.0 + 6.0 * F64(position), y: y_at(reading) + 0.25 },
-        request.place.sky_at(clocks.moment(night.timeline.start + at) + 30s),
+        Point { x: 75.0 + 6.0 * F64(position), y: y_at(Int(reading)) + 0.25 },
+        request.place.sky_at(times.moment(night.timeline.start + at) + 30s),
       )
     }
   }

@@ -1,6 +1,6 @@
 // Writes the plan as CSV. No field can hold a comma, a quote or a line break, so none is quoted.
 import time { Date }
-import ./clocks { ShownTime, WallClock, day_minutes }
+import ./clocks { ShownTime, WallClock }
 import ./season { Night, Request }
 
 // A Date stops at the year 9999, and that year's last night still has a morning.
@@ -9,8 +9,8 @@ fn next_date_text(date: Date) -> Text {
 }
 
 fn time_text(evening: Date, shown: ShownTime) -> Text {
-  date = if shown.reading < day_minutes / 2 { "{evening}" } else { next_date_text(evening) }
-  "{date}T{clocks.after_noon_text(shown.reading)}{clocks.offset_text(shown.offset)}"
+  date = if shown.reading.is_next_day() { next_date_text(evening) } else { "{evening}" }
+  "{date}T{clocks.reading_text(shown.reading)}{clocks.offset_text(shown.offset)}"
 }
 
 fn row(night: Night, clock: WallClock) -> Text {

@@ -1,9 +1,9 @@
 import ./chart
-import ./clocks { Change, Offset }
 import ./columns
 import ./layout { Layout }
 import ./readback { night_groups, tooltip_of }
 import ./samples { Minutes, clock_through, day, hours, inari, nights_off }
+import ./times { Offset }
 import ./windows { Hours, Step }
 
 // Returns the start, end and length of a tour that fills the working hours, in the polar night.
@@ -72,7 +72,7 @@ test "however the clock changes, the times are the tour's, the tooltip's and on 
   step = [1, 5, 12, 30, 60][choice % 5]
   var request = inari("2026-12-07", "2026-12-09")
   request.place.latitude = 90.0
-  request.clock = clock_through(before, Change { date: day("2026-12-08"), minutes, offset: after })
+  request.clock = clock_through(before, day("2026-12-08"), minutes, after)
   request.terms.hours = working
   request.terms.longest = 9999
   request.terms.step = Step { minutes: step }
@@ -85,7 +85,7 @@ test "however the clock changes, the times are the tour's, the tooltip's and on 
     fields = line.split(',').list()
     for (listed, at) in [(fields[2], window.start), (fields[3], window.end)] {
       expect time.parse("{listed[..16]}:00{listed[16..]}")
-        == clocks.moment(night.timeline.start + at)
+        == times.moment(night.timeline.start + at)
       expect listed[14..16].to_int() is some(past_the_hour) and past_the_hour % step == 0
     }
   }

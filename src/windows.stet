@@ -1,10 +1,12 @@
 // Chooses a night's best tour window, or says why it has none, from what is known of its minutes.
 import time
-import ./clocks { day_minutes }
+import ./clocks
+import ./times { SinceMidnight, SinceNoon, day_minutes, next_noon }
 
-type ClockTime = Int where 0 <= it < day_minutes
+// Midnight is 00:00 here, even if it was typed as 24:00.
+type ClockTime = SinceMidnight where Int(it) < day_minutes
 
-// The guide's working hours, in minutes since midnight. If the two are equal, that's the whole day.
+// The guide's working hours. If the two are equal, that's the whole day.
 pub data Hours { start: ClockTime, end: ClockTime }
 
 pub Hours is Shown {
@@ -25,12 +27,12 @@ pub Hours is FromText {
   }
 }
 
-// Whether the guide works in the minute that begins at `reading` minutes after noon. A clock that's
-// set back can show a time from before the night's noon, which has no place in its column.
-pub fn Hours.covers(self, reading: Int) -> Bool {
-  if not (0 <= reading < day_minutes) { return false }
-  since_start = (reading + day_minutes / 2 - @start).floor_mod(day_minutes)
-  since_start <= (@end - @start - 1).floor_mod(day_minutes)
+// Whether the guide works in the minute that begins at `reading`. A clock that's set back can
+// show a time from before the night's noon, which has no place in its column.
+pub fn Hours.covers(self, reading: SinceNoon) -> Bool {
+  if not (0 <= reading < next_noon) { return false }
+  since_start = Int(reading - @start.since_noon()).floor_mod(day_minutes)
+  since_start <= (Int(@end) - Int(@start) - 1).floor_mod(day_minutes)
 }
 
 // A length in minutes.
@@ -53,22 +55,21 @@ pub Step is FromText {
   }
 }
 
-// `reading` is in minutes after noon, which is on every step.
-pub fn Step.lands_on(self, reading: Int) -> Bool { reading % @minutes == 0 }
+// A reading counts from noon, which is on every step.
+pub fn Step.lands_on(self, reading: SinceNoon) -> Bool { reading % @minutes == 0 }
 
-// When the guide likes tours to start, in minutes after a night's noon.
-pub data UsualStart { reading: Int } where 0 <= reading < day_minutes
+// When the guide likes tours to start.
+pub data UsualStart { reading: SinceNoon } where 0 <= reading < next_noon
 
 pub UsualStart is Shown {
-  fn text(self) -> Text { clocks.after_noon_text(@reading) }
+  fn text(self) -> Text { clocks.reading_text(@reading) }
 }
 
 pub UsualStart is FromText {
   misfit = "has to be a time like 21:00"
 
   fn read(text: Str) -> UsualStart? {
-    since_midnight = try clocks.parse_clock_time(text)
-    UsualStart { reading: (since_midnight + day_minutes / 2) % day_minutes }
+    UsualStart { reading: (try clocks.parse_clock_time(text)).since_noon() }
   }
 }
 
@@ -87,12 +88,7 @@ pub data Terms {
 pub type Glow = u32
 
 // One real minute. Its light is the most that there is at any time in it.
-pub data Minute {
-  reading: Int,  // what the clock shows, in minutes after noon
-  sun_height: F64,
-  moonlight: F64,
-  glow: Glow,
-}
+pub data Minute { reading: SinceNoon, sun_height: F64, moonlight: F64, glow: Glow }
 
 // A night's minutes from position `start` up to, but not including, `end`.
 pub data Window { start: Size, end: Size } where start < end
@@ -224,22 +220,20 @@ spec fn is_dark_enough(terms: Terms, minute: Minute) -> Bool {
   minute.sun_height <= terms.max_sun_height and minute.moonlight <= terms.max_moonlight
 }
 
-pub spec fn is_at_work(hours: Hours, reading: Int) -> Bool {
-  shown = if reading < 720 { reading + 720 } else { reading - 720 }
+pub spec fn is_at_work(hours: Hours, reading: SinceNoon) -> Bool {
+  shown = if reading < 720 { Int(reading) + 720 } else { Int(reading) - 720 }
+  (start, end) = (Int(hours.start), Int(hours.end))
   0 <= reading < 1440
-    and if hours.start < hours.end {
-      hours.start <= shown < hours.end
-    } else {
-      shown >= hours.start or shown < hours.end
-    }
+    and if start < end { start <= shown < end } else { shown >= start or shown < end }
 }
 
 spec fn is_usable(terms: Terms, minute: Minute) -> Bool {
   is_dark_enough(terms, minute) and is_at_work(terms.hours, minute.reading)
 }
 
-pub spec fn is_on_step(step: Step, reading: Int) -> Bool {
-  past_the_hour = reading.floor_mod(60)
+// This takes a plain Int, which has no limit in a spec, so that a claim can add to a reading.
+pub spec fn is_on_step(step: Step, since_noon: Int) -> Bool {
+  past_the_hour = since_noon.floor_mod(60)
   past_the_hour % step.minutes == 0
 }
 
@@ -247,8 +241,8 @@ pub spec fn is_on_step(step: Step, reading: Int) -> Bool {
 pub spec fn is_suitable(start: Int, end: Int, minutes: [Minute], terms: Terms) -> Bool {
   0 <= start < end <= minutes.size
     and terms.shortest <= end - start <= terms.longest
-    and is_on_step(terms.step, minutes[start].reading)
-    and is_on_step(terms.step, minutes[end - 1].reading + 1)
+    and is_on_step(terms.step, Int(minutes[start].reading))
+    and is_on_step(terms.step, Int(minutes[end - 1].reading) + 1)
     and every i in start..end { is_usable(terms, minutes[i]) }
 }
 

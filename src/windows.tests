@@ -20,7 +20,7 @@ fn terms(
 // dark minute's glow.
 fn night(picture: Str) -> List<Minute> {
   List.filled_by(picture.size, at => Minute {
-    reading: at,
+    reading: SinceNoon(at),
     sun_height: if picture[at] == 'S' { -11.9 } else { -12.0 },
     moonlight: if picture[at] == 'M' { 0.11 } else { 0.1 },
     glow: u32(picture[at].to_digit(10) else 0),
@@ -86,7 +86,8 @@ test "working hours may cross midnight or noon, or fill the day" {
     ("20:00-20:00", 0, 1440),
     ("00:00-24:00", 0, 1440),
   )
-  covered = List.filled_by(1640, i => i - 100).filter(reading => hours(text).covers(reading))
+  covered =
+    List.filled_by(1640, i => i - 100).filter(reading => hours(text).covers(SinceNoon(reading)))
   expect (covered[0], covered.size) == (first, count)
 }
 
@@ -102,7 +103,7 @@ test "a usual start before noon is on the morning after" {
     ("00:00", 720, "00:00"),
     ("11:59", 1439, "11:59"),
   )
-  expect usual_start(typed).reading == reading and "{usual_start(typed)}" == shown
+  expect Int(usual_start(typed).reading) == reading and "{usual_start(typed)}" == shown
 }
 
 test "a tour moves to the usual start and keeps its length, even if it's less dark there" {
