@@ -1,11 +1,11 @@
 // Draws the dates, the hours and the edges of the working hours.
 import markup
 import time
-import ./clocks { reading_text }
 import ./layout { Layout }
 import ./season { Night }
 import ./times { SinceNoon, next_noon }
 import ./windows { Hours }
+import ./time_text { reading_text }
 
 // Columns this wide have room for a number each.
 const numbered_column_width = 16

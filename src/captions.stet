@@ -1,12 +1,13 @@
 // The heading above the chart, and the legend and the terms below it.
 import markup
 import ./axes { label }
-import ./columns { length_text }
+import ./columns
 import ./layout
 import ./season { Night, Request }
 import ./shading { SunBand }
 import ./sky { Place }
 import ./windows { Terms, UsualStart }
+import ./time_text { length_text }
 
 fn place_text(place: Place) -> Text {
   "{place.latitude.abs().round_to(4)}°{if place.latitude < 0.0 { "S" } else { "N" }} "

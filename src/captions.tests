@@ -1,8 +1,8 @@
-import ./clocks
 import ./readback { attribute, number }
 import ./samples { hours, inari, nights_off, usual_start }
 import ./times { SinceMidnight }
 import ./timetable
+import ./time_text { clock_time_text }
 
 test "the heading gives the place, the dates, the clock and the count of tours" {
   request = inari("2026-12-08", "2026-12-08")
@@ -70,7 +70,7 @@ test "the heading counts just the tours whose listed start is the usual time" (
   usual: HalfHour,
   is_moon_allowed: Bool,
 ) {
-  shown = clocks.clock_time_text(SinceMidnight(usual * 30))
+  shown = clock_time_text(SinceMidnight(usual * 30))
   var request = Request {
     ..inari("2028-10-26", "2028-10-31"),
     usual: usual_start(shown),

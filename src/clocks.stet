@@ -3,32 +3,7 @@ import time { Date }
 import tzdata
 import zone
 import ./times { LocalMinute, Offset, SinceMidnight, SinceNoon, day_minutes, moment, next_noon }
-
-// Reads HH:MM, from 00:00 to 24:00.
-pub fn parse_clock_time(text: Str) -> SinceMidnight? {
-  (hours, some(minutes)) = text.cut(':') else return none
-  if hours.size != 2 or minutes.size != 2 { return none }
-  hour = Int(try hours.parse_digits(10))
-  minute = Int(try minutes.parse_digits(10))
-  if minute < 60 { SinceMidnight.of(hour * 60 + minute) } else { none }
-}
-
-pub fn clock_time_text(time_of_day: SinceMidnight) -> Text { hours_and_minutes(Int(time_of_day)) }
-
-fn hours_and_minutes(minutes: Int) -> Text {
-  "{(minutes / 60).zero_pad(2)}:{(minutes % 60).zero_pad(2)}"
-}
-
-pub fn reading_text(reading: SinceNoon) -> Text { clock_time_text(reading.since_midnight()) }
-
-fn parse_offset(text: Str) -> Offset? {
-  if text.strip_prefix("-") is some(behind) { return Offset.of(-Int(try parse_clock_time(behind))) }
-  Offset.of(Int(try parse_clock_time(try text.strip_prefix("+"))))
-}
-
-pub fn offset_text(offset: Offset) -> Text {
-  (if offset < 0 { "-" } else { "+" }) + hours_and_minutes(offset.abs())
-}
+import ./time_text { clock_time_text, offset_text, parse_clock_time, parse_offset }
 
 // When the clock reaches `time_of_day` on `date`, it's set to a new offset.
 pub data Change { date: Date, time_of_day: SinceMidnight, offset: Offset }

@@ -1,4 +1,5 @@
 import ./samples { Minutes, change, clock_through, day }
+import ./time_text { offset_text }
 
 test "an ordinary night runs from local noon for 24 hours" {
   night = WallClock("Europe/Helsinki").night_of(day("2026-12-21"))
@@ -83,17 +84,6 @@ test "noon is at the right moment in zones that aren't whole hours from UTC" {
     ("Europe/Helsinki", "1900-12-21", "10:21"),  // Its mean time was 1:39:49 ahead.
   )
   expect time.format(moment(WallClock(name).night_of(day(date)).start)) == "{date}T{utc}:00.000Z"
-}
-
-test "every time from 00:00 to 24:00 is read, and no other" {
-  var expected = 0
-  for digits in 0..10_000 {
-    text = digits.zero_pad(4)
-    is_time = digits % 100 < 60 and digits <= 2400
-    expect parse_clock_time("{text[..2]}:{text[2..]}")
-      == if is_time { SinceMidnight(expected) } else { none }
-    if is_time { expected += 1 }
-  }
 }
 
 test "a change at a time that another repeats is refused" {

@@ -1,21 +1,14 @@
 // Draws each night's column, with the mark for its window and a tooltip that has the exact times.
 import markup
-import ./clocks { Pass, Timeline, WallClock, reading_text }
+import ./clocks { Pass, Timeline, WallClock }
 import ./layout { Layout }
 import ./season { Night }
 import ./times { SinceNoon, next_noon }
 import ./windows { Window }
+import ./time_text { length_text, offset_text, reading_text }
 
 const max_mark_width = 10.0
 const off_color: Str = "#a67fe0"
-
-pub fn length_text(minutes: Int) -> Text {
-  match (minutes / 60, minutes % 60) {
-    (0, rest) => "{rest} min"
-    (hours, 0) => "{hours} h"
-    (hours, rest) => "{hours} h {rest} min"
-  }
-}
 
 // A part of a column.
 data Stretch { from: SinceNoon, to: SinceNoon, pass: Pass = :only }
@@ -85,8 +78,8 @@ fn tour_text(night: Night, window: Window, clock: WallClock) -> Text {
   var end = reading_text(to.reading)
   if not night.timeline.jumps().is_empty() {
     // On such a night a time alone could mean either of two moments.
-    start += " UTC{clocks.offset_text(from.offset)}"
-    end += " UTC{clocks.offset_text(to.offset)}"
+    start += " UTC{offset_text(from.offset)}"
+    end += " UTC{offset_text(to.offset)}"
   }
 
   "tour from {start} to {end} ({length_text(window.end - window.start)})"

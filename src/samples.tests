@@ -6,6 +6,7 @@ import ./sky { Place }
 import ./time_off { TimeOff }
 import ./times { Offset, SinceMidnight }
 import ./windows { Hours, Step, Terms, UsualStart }
+import ./time_text { offset_text }
 
 // Up to a whole day, for tests with generated inputs.
 pub type Minutes = Int where 0 <= it <= 1440
@@ -27,7 +28,7 @@ pub fn clock_through(
   after: Offset,
 ) -> WallClock {
   given = Change { date, time_of_day: SinceMidnight(since_midnight), offset: after }
-  WallClock(clocks.offset_text(before), if after == before { [] } else { [given] })
+  WallClock(offset_text(before), if after == before { [] } else { [given] })
 }
 
 pub fn inari(first: Str, last: Str) -> Request {

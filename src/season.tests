@@ -4,13 +4,14 @@ import zone as zones { LocalTime }
 import ./samples { day, hours, inari, nights_off, usual_start }
 import ./times { SinceNoon }
 import ./windows { Hours, Reason, Step }
+import ./time_text { reading_text }
 
 // Returns the first and last minutes of the first night's window, by the clock.
 fn first_tour(request: Request) -> Text? {
   night = plan(request)[0]
   :tour(window) = night.outcome else return none
   readings = night.timeline.readings[window.start..window.end]
-  [readings[0], readings[readings.size - 1]].map(at => clocks.reading_text(at)).join(" ")
+  [readings[0], readings[readings.size - 1]].map(at => reading_text(at)).join(" ")
 }
 
 test "the midnight sun leaves every night, and no window" {

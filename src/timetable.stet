@@ -2,22 +2,23 @@
 import time { Date }
 import ./clocks { ShownTime, WallClock }
 import ./season { Night, Request }
+import ./time_text { offset_text, reading_text }
 
 // A Date stops at the year 9999, and that year's last night still has a morning.
 fn next_date_text(date: Date) -> Text {
   if date.plus_days(1) is some(next) { "{next}" } else { "10000-01-01" }
 }
 
-fn time_text(evening: Date, shown: ShownTime) -> Text {
+fn timestamp(evening: Date, shown: ShownTime) -> Text {
   date = if shown.reading.is_next_day() { next_date_text(evening) } else { "{evening}" }
-  "{date}T{clocks.reading_text(shown.reading)}{clocks.offset_text(shown.offset)}"
+  "{date}T{reading_text(shown.reading)}{offset_text(shown.offset)}"
 }
 
 fn row(night: Night, clock: WallClock) -> Text {
   outcome = match night.outcome {
     :tour(window) => {
       (start, end) = night.times_of(window, clock)
-      "{time_text(night.date, start)},{time_text(night.date, end)},{window.end - window.start},"
+      "{timestamp(night.date, start)},{timestamp(night.date, end)},{window.end - window.start},"
     }
     :no_tour(reason) => ",,,{reason.name}"
   }

@@ -46,7 +46,7 @@ fn expect_agreement(tooltip: Str, line: Str) {
 
   shown =
     [start, end].map(at => "{at[11..16]}" + if change is none { "" } else { " UTC{at[16..]}" })
-  length = columns.length_text(minutes.to_int() else panic("not a length"))
+  length = time_text.length_text(minutes.to_int() else panic("not a length"))
   expect outcome == "tour from {shown[0]} to {shown[1]} ({length})"
 }
 

@@ -1,7 +1,7 @@
 // Chooses a night's best tour window, or says why it has none, from what is known of its minutes.
 import time
-import ./clocks
 import ./times { SinceMidnight, SinceNoon, day_minutes, next_noon }
+import ./time_text { clock_time_text, parse_clock_time, reading_text }
 
 // Midnight is 00:00 here, even if it was typed as 24:00.
 type ClockTime = SinceMidnight where Int(it) < day_minutes
@@ -10,9 +10,7 @@ type ClockTime = SinceMidnight where Int(it) < day_minutes
 pub data Hours { start: ClockTime, end: ClockTime }
 
 pub Hours is Shown {
-  fn text(self) -> Text {
-    "{clocks.clock_time_text(@start)}-{clocks.clock_time_text(@end)}"
-  }
+  fn text(self) -> Text { "{clock_time_text(@start)}-{clock_time_text(@end)}" }
 }
 
 pub Hours is FromText {
@@ -21,8 +19,8 @@ pub Hours is FromText {
   fn read(text: Str) -> Hours? {
     (start, some(end)) = text.cut('-') else return none
     Hours {
-      start: (try clocks.parse_clock_time(start)) % day_minutes,
-      end: (try clocks.parse_clock_time(end)) % day_minutes,
+      start: (try parse_clock_time(start)) % day_minutes,
+      end: (try parse_clock_time(end)) % day_minutes,
     }
   }
 }
@@ -62,14 +60,14 @@ pub fn Step.lands_on(self, reading: SinceNoon) -> Bool { reading % @minutes == 0
 pub data UsualStart { reading: SinceNoon } where 0 <= reading < next_noon
 
 pub UsualStart is Shown {
-  fn text(self) -> Text { clocks.reading_text(@reading) }
+  fn text(self) -> Text { reading_text(@reading) }
 }
 
 pub UsualStart is FromText {
   misfit = "has to be a time like 21:00"
 
   fn read(text: Str) -> UsualStart? {
-    UsualStart { reading: (try clocks.parse_clock_time(text)).since_noon() }
+    UsualStart { reading: (try parse_clock_time(text)).since_noon() }
   }
 }
 
