@@ -3,9 +3,9 @@ import markup
 import time
 import ./layout { Layout }
 import ./season { Night }
-import ./times { SinceNoon, next_noon }
-import ./windows { Hours }
 import ./time_text { reading_text }
+import ./times { SinceNoon, next_noon }
+import ./tour_terms { Hours }
 
 // Columns this wide have room for a number each.
 const numbered_column_width = 16
@@ -49,7 +49,7 @@ pub fn hours(page: Layout) -> Html {
 pub fn working_hours(page: Layout, working: Hours) -> Html {
   // A line has working time on just one side of it. There's none above or below the chart.
   claim before level_line(_, _, ruled) {
-    windows.is_at_work(working, ruled - 1) != windows.is_at_work(working, ruled)
+    tour_terms.is_at_work(working, ruled - 1) != tour_terms.is_at_work(working, ruled)
   }
 
   if working.start == working.end { return "" }

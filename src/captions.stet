@@ -6,8 +6,8 @@ import ./layout
 import ./season { Night, Request }
 import ./shading { SunBand }
 import ./sky { Place }
-import ./windows { Terms, UsualStart }
 import ./time_text { length_text }
+import ./tour_terms { Terms, UsualStart }
 
 fn place_text(place: Place) -> Text {
   "{place.latitude.abs().round_to(4)}°{if place.latitude < 0.0 { "S" } else { "N" }} "

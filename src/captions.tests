@@ -1,8 +1,9 @@
 import ./readback { attribute, number }
 import ./samples { hours, inari, nights_off, usual_start }
+import ./time_text { clock_time_text }
 import ./times { SinceMidnight }
 import ./timetable
-import ./time_text { clock_time_text }
+import ./tour_terms { Step }
 
 test "the heading gives the place, the dates, the clock and the count of tours" {
   request = inari("2026-12-08", "2026-12-08")
@@ -47,7 +48,7 @@ test "the terms are spelled out" {
 test "the terms give a step that's over a minute" {
   (minutes, shown) = each((2, "2 min"), (30, "30 min"), (60, "1 h"))
   var terms = inari("2026-12-08", "2026-12-08").terms
-  terms.step = windows.Step { minutes }
+  terms.step = Step { minutes }
   expect terms_text(terms).contains("within 18:00-02:00, on a {shown} step, with the sun")
 }
 
@@ -78,7 +79,7 @@ test "the heading counts just the tours whose listed start is the usual time" (
   }
 
   request.terms.hours = hours("20:00-06:00")
-  request.terms.step = windows.Step { minutes: 30 }
+  request.terms.step = Step { minutes: 30 }
   request.terms.max_moonlight = if is_moon_allowed { 0.3 } else { 0.0 }
   starts = timetable.write(request).lines()[1..].map(line => "{line.split(',').list()[2]}")
   tours = starts.count(start => start != "")

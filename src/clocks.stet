@@ -2,8 +2,8 @@
 import time { Date }
 import tzdata
 import zone
-import ./times { LocalMinute, Offset, SinceMidnight, SinceNoon, day_minutes, moment, next_noon }
 import ./time_text { clock_time_text, offset_text, parse_clock_time, parse_offset }
+import ./times { LocalMinute, Offset, SinceMidnight, SinceNoon, day_minutes, moment, next_noon }
 
 // When the clock reaches `time_of_day` on `date`, it's set to a new offset.
 pub data Change { date: Date, time_of_day: SinceMidnight, offset: Offset }

@@ -1,5 +1,4 @@
 import ./samples { Minutes, change, clock_through, day }
-import ./time_text { offset_text }
 
 test "an ordinary night runs from local noon for 24 hours" {
   night = WallClock("Europe/Helsinki").night_of(day("2026-12-21"))

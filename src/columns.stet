@@ -3,9 +3,9 @@ import markup
 import ./clocks { Pass, Timeline, WallClock }
 import ./layout { Layout }
 import ./season { Night }
+import ./time_text { length_text, offset_text, reading_text }
 import ./times { SinceNoon, next_noon }
 import ./windows { Window }
-import ./time_text { length_text, offset_text, reading_text }
 
 const max_mark_width = 10.0
 const off_color: Str = "#a67fe0"

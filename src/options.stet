@@ -5,7 +5,7 @@ import ./clocks { Change, WallClock }
 import ./season { Request }
 import ./sky { Latitude, Longitude, Place }
 import ./time_off { TimeOff }
-import ./windows { Hours, Step, Terms, UsualStart }
+import ./tour_terms { Hours, Step, Terms, UsualStart }
 
 type Depth = F64 where 0.0 <= it <= 90.0, "has to be from 0 to 90"
 type Percent = F64 where 0.0 <= it <= 100.0, "has to be from 0 to 100"

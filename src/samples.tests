@@ -4,9 +4,9 @@ import ./clocks { Change, WallClock }
 import ./season { Request }
 import ./sky { Place }
 import ./time_off { TimeOff }
-import ./times { Offset, SinceMidnight }
-import ./windows { Hours, Step, Terms, UsualStart }
 import ./time_text { offset_text }
+import ./times { Offset, SinceMidnight }
+import ./tour_terms { Hours, Step, Terms, UsualStart }
 
 // Up to a whole day, for tests with generated inputs.
 pub type Minutes = Int where 0 <= it <= 1440

@@ -5,7 +5,8 @@ import ./clocks { ShownTime, Timeline, WallClock }
 import ./sky { Place, Sky }
 import ./time_off { TimeOff }
 import ./times
-import ./windows { Glow, Minute, Outcome, Terms, UsualStart, Window }
+import ./tour_terms { Terms, UsualStart }
+import ./windows { Glow, Minute, Outcome, Window }
 
 // `first` and `last` are the dates on which the first and last nights begin.
 pub data Request {
@@ -124,7 +125,7 @@ fn plan_night(request: Request, date: Date) -> Night {
   // The guide is never sent out at a time that the clock puts outside the working hours.
   claim if result.outcome is :tour(window) {
     window.end <= result.timeline.readings.size and every at in window.start..window.end {
-      windows.is_at_work(request.terms.hours, result.timeline.readings[at])
+      tour_terms.is_at_work(request.terms.hours, result.timeline.readings[at])
     }
   }
 
@@ -137,8 +138,11 @@ fn plan_night(request: Request, date: Date) -> Night {
 
   // The guide never has to round a tour's times by hand.
   claim if result.outcome is :tour(window) {
-    windows.is_on_step(request.terms.step, Int(result.timeline.readings[window.start]))
-      and windows.is_on_step(request.terms.step, Int(result.timeline.readings[window.end - 1]) + 1)
+    tour_terms.is_on_step(request.terms.step, Int(result.timeline.readings[window.start]))
+      and tour_terms.is_on_step(
+        request.terms.step,
+        Int(result.timeline.readings[window.end - 1]) + 1,
+      )
   }
 
   proof margin_is_safe(request.terms.max_sun_height)

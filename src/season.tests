@@ -2,9 +2,10 @@ import time { TimeOfDay }
 import tzdata
 import zone as zones { LocalTime }
 import ./samples { day, hours, inari, nights_off, usual_start }
-import ./times { SinceNoon }
-import ./windows { Hours, Reason, Step }
 import ./time_text { reading_text }
+import ./times { SinceNoon }
+import ./tour_terms { Hours, Step }
+import ./windows { Reason }
 
 // Returns the first and last minutes of the first night's window, by the clock.
 fn first_tour(request: Request) -> Text? {

@@ -4,7 +4,7 @@ import ./layout { Layout }
 import ./readback { night_groups, tooltip_of }
 import ./samples { Minutes, clock_through, day, hours, inari, nights_off }
 import ./times { Offset }
-import ./windows { Hours, Step }
+import ./tour_terms { Hours, Step }
 
 // Returns the start, end and length of a tour that fills the working hours, in the polar night.
 fn polar_tour(date: Str, zone: Str, working: Str) -> Text {

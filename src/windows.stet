@@ -1,85 +1,6 @@
 // Chooses a night's best tour window, or says why it has none, from what is known of its minutes.
-import time
-import ./times { SinceMidnight, SinceNoon, day_minutes, next_noon }
-import ./time_text { clock_time_text, parse_clock_time, reading_text }
-
-// Midnight is 00:00 here, even if it was typed as 24:00.
-type ClockTime = SinceMidnight where Int(it) < day_minutes
-
-// The guide's working hours. If the two are equal, that's the whole day.
-pub data Hours { start: ClockTime, end: ClockTime }
-
-pub Hours is Shown {
-  fn text(self) -> Text { "{clock_time_text(@start)}-{clock_time_text(@end)}" }
-}
-
-pub Hours is FromText {
-  misfit = "has to be like 18:00-02:00"
-
-  fn read(text: Str) -> Hours? {
-    (start, some(end)) = text.cut('-') else return none
-    Hours {
-      start: (try parse_clock_time(start)) % day_minutes,
-      end: (try parse_clock_time(end)) % day_minutes,
-    }
-  }
-}
-
-// Whether the guide works in the minute that begins at `reading`. A clock that's set back can
-// show a time from before the night's noon, which has no place in its column.
-pub fn Hours.covers(self, reading: SinceNoon) -> Bool {
-  if not (0 <= reading < next_noon) { return false }
-  since_start = Int(reading - @start.since_noon()).floor_mod(day_minutes)
-  since_start <= (Int(@end) - Int(@start) - 1).floor_mod(day_minutes)
-}
-
-// A length in minutes.
-pub type Length = Int where it >= 1
-
-// A tour starts and ends when the clock's minutes past the hour are a multiple of this.
-pub data Step { minutes: Length } where 60 % minutes == 0
-
-pub Step is Shown {
-  fn text(self) -> Text { "{@minutes}m" }
-}
-
-pub Step is FromText {
-  misfit = "has to be whole minutes that divide an hour, like 15m"
-
-  fn read(text: Str) -> Step? {
-    length = try time.parse_duration(text)
-    minutes = try Length.of(length / 1m)
-    if length == 1m * minutes and 60 % minutes == 0 { Step { minutes } } else { none }
-  }
-}
-
-// A reading counts from noon, which is on every step.
-pub fn Step.lands_on(self, reading: SinceNoon) -> Bool { reading % @minutes == 0 }
-
-// When the guide likes tours to start.
-pub data UsualStart { reading: SinceNoon } where 0 <= reading < next_noon
-
-pub UsualStart is Shown {
-  fn text(self) -> Text { reading_text(@reading) }
-}
-
-pub UsualStart is FromText {
-  misfit = "has to be a time like 21:00"
-
-  fn read(text: Str) -> UsualStart? {
-    UsualStart { reading: (try parse_clock_time(text)).since_noon() }
-  }
-}
-
-// What a window has to meet.
-pub data Terms {
-  hours: Hours,
-  max_sun_height: F64,
-  max_moonlight: F64,
-  shortest: Length,
-  longest: Length,
-  step: Step,
-} where shortest <= longest
+import ./times { SinceNoon }
+import ./tour_terms { Length, Terms, UsualStart, is_at_work, is_on_step }
 
 // The sky's whole brightness, in millionths of a full moon's. It's an integer so that sums are
 // exact.
@@ -96,12 +17,12 @@ pub type Reason = off | hours | twilight | moon | step
 
 pub type Outcome = tour(Window) | no_tour(Reason)
 
-fn Terms.allows(self, minute: Minute) -> Bool {
-  claim result == is_usable(self, minute)
+fn Minute.meets(self, terms: Terms) -> Bool {
+  claim result == is_usable(terms, self)
 
-  minute.sun_height <= @max_sun_height
-    and minute.moonlight <= @max_moonlight
-    and @hours.covers(minute.reading)
+  @sun_height <= terms.max_sun_height
+    and @moonlight <= terms.max_moonlight
+    and terms.hours.covers(@reading)
 }
 
 fn total_glow(minutes: [Minute]) -> Int { minutes.sum(minute => Int(minute.glow)) }
@@ -124,7 +45,7 @@ fn best_window(minutes: [Minute], terms: Terms) -> Window? {
       best_length == 0
     }
 
-    if not terms.allows(minute) {
+    if not minute.meets(terms) {
       run_start = at + 1
       continue
     }
@@ -187,7 +108,7 @@ pub fn choose(minutes: [Minute], terms: Terms) -> Outcome {
 
   if not fits_sun { return :no_tour(:twilight) }
 
-  fits_moon = has_run(minutes, terms.shortest, minute => terms.allows(minute))
+  fits_moon = has_run(minutes, terms.shortest, minute => minute.meets(terms))
   :no_tour(if fits_moon { :step } else { :moon })
 }
 
@@ -206,7 +127,7 @@ pub fn move_to(usual: UsualStart, tour: Window, minutes: [Minute], terms: Terms)
   start = minutes.find_where(minute => minute.reading == usual.reading) else return tour
   end = start + tour.end - tour.start
   fits = end <= minutes.size
-    and minutes[start..end].all(minute => terms.allows(minute))
+    and minutes[start..end].all(minute => minute.meets(terms))
     and terms.step.lands_on(usual.reading)
     and terms.step.lands_on(minutes[end - 1].reading + 1)
   if fits { Window { start, end } } else { tour }
@@ -218,21 +139,8 @@ spec fn is_dark_enough(terms: Terms, minute: Minute) -> Bool {
   minute.sun_height <= terms.max_sun_height and minute.moonlight <= terms.max_moonlight
 }
 
-pub spec fn is_at_work(hours: Hours, reading: SinceNoon) -> Bool {
-  shown = if reading < 720 { Int(reading) + 720 } else { Int(reading) - 720 }
-  (start, end) = (Int(hours.start), Int(hours.end))
-  0 <= reading < 1440
-    and if start < end { start <= shown < end } else { shown >= start or shown < end }
-}
-
 spec fn is_usable(terms: Terms, minute: Minute) -> Bool {
   is_dark_enough(terms, minute) and is_at_work(terms.hours, minute.reading)
-}
-
-// This takes a plain Int, which has no limit in a spec, so that a claim can add to a reading.
-pub spec fn is_on_step(step: Step, since_noon: Int) -> Bool {
-  past_the_hour = since_noon.floor_mod(60)
-  past_the_hour % step.minutes == 0
 }
 
 // A tour could run from `start` to `end`.
