@@ -1,9 +1,9 @@
-// The guide's clock, and the real minutes that make up each night on it.
+// The guide's clock: its offset from UTC, and what it shows, at each real minute.
 import time { Date }
 import tzdata
 import zone
 import ./time_text { clock_time_text, offset_text, parse_clock_time, parse_offset }
-import ./times { LocalMinute, Offset, SinceMidnight, SinceNoon, day_minutes, moment, next_noon }
+import ./times { LocalMinute, Offset, SinceMidnight, SinceNoon, moment }
 
 // When the clock reaches `time_of_day` on `date`, it's set to a new offset.
 pub data Change { date: Date, time_of_day: SinceMidnight, offset: Offset }
@@ -105,104 +105,12 @@ pub fn WallClock.offset_at(self, minute: Int) -> Offset {
 }
 
 // Returns what the clock shows at `minute`, counted from noon on the day with this number.
-fn WallClock.reading_at(self, day: Int, minute: Int) -> SinceNoon {
+pub fn WallClock.reading_at(self, day: Int, minute: Int) -> SinceNoon {
   times.local_minute(minute, @offset_at(minute)).since_noon_on(day)
-}
-
-// Returns the first minute at which the clock has reached noon on the day with this number.
-fn WallClock.first_noon(self, day: Int) -> Int {
-  claim is_first_noon(result, self, day)
-
-  // No zone is a whole day ahead of UTC.
-  var minute = times.noon_on(day).real_minute(0) - day_minutes
-  while @reading_at(day, minute) < 0 { minute += 1 }
-  minute
-}
-
-// The real minutes from one noon to the next. There are 1,440, unless the clock changes.
-pub data Timeline {
-  start: Int,
-  // What the clock shows at `start` and at each minute after it.
-  readings: List<SinceNoon>,
-}
-
-pub fn WallClock.night_of(self, date: Date) -> Timeline {
-  // A night runs from its date's noon to the next date's, and has the clock's time for each minute.
-  claim is_first_noon(result.start, self, date.day_number())
-  claim is_first_noon(result.start + result.readings.size, self, date.day_number() + 1)
-  claim every at, reading in result.readings {
-    Int(reading) == shown_at(self, date.day_number(), result.start + at)
-  }
-
-  day = date.day_number()
-  start = @first_noon(day)
-  var readings = List<SinceNoon>()
-  for minute in start..@first_noon(day + 1) { readings.push(@reading_at(day, minute)) }
-  Timeline { start, readings }
-}
-
-// Returns the first minute at which the clock shows `reading` or something later.
-pub fn Timeline.minute_reaching(self, reading: SinceNoon) -> Int {
-  @start + (@readings.find_where(shown => shown >= reading) else @readings.size)
 }
 
 // A time on the clock, and the offset that the clock has then.
 pub data ShownTime { reading: SinceNoon, offset: Offset }
-
-// The clock reaches `from` and is set to `to`.
-pub data Jump { from: SinceNoon, to: SinceNoon }
-
-pub fn Timeline.jumps(self) -> List<Jump> {
-  var jumps = List<Jump>(), expected = SinceNoon(0)
-  for reading in @readings {
-    if reading != expected { jumps.push(Jump { from: expected, to: reading }) }
-    expected = reading + 1
-  }
-
-  if expected != next_noon { jumps.push(Jump { from: expected, to: next_noon }) }
-  jumps
-}
-
-// A clock that's set back passes through some times twice, and through the others only once.
-pub type Pass = only | first | second
-
-// Returns the pass that each real minute from `start` up to `end` is on. This goes by the clock and
-// not by one night's jumps, since the time before noon can be repeated in the next night.
-pub fn WallClock.passes(self, start: Int, end: Int) -> List<Pass> {
-  claim result.size == end - start
-  claim every at, pass in result { is_on_pass(pass, self, start + at) }
-
-  // Two minutes that show the same time are less than two days apart.
-  offsets = @offsets_between(start - 2 * day_minutes, end + 2 * day_minutes)
-  List.filled_by(end - start, at => @pass_at(start + at, offsets))
-}
-
-fn WallClock.offsets_between(self, start: Int, end: Int) -> List<Offset> {
-  claim every minute in start..end {
-    any offset in result { offset == offset_on(self, minute) }
-  }
-
-  var offsets = List<Offset>()
-  for minute in start..end { offsets.push_unique(@offset_at(minute)) }
-  offsets
-}
-
-fn WallClock.pass_at(self, minute: Int, offsets: [Offset]) -> Pass {
-  proved require every near in minute - 2880..minute + 2880 {
-    any offset in offsets { offset == offset_on(self, near) }
-  }
-
-  claim is_on_pass(result, self, minute)
-
-  own = @offset_at(minute)
-  if offsets.any(other => other > own and @offset_at(minute + own - other) == other) {
-    :second
-  } else if offsets.any(other => other < own and @offset_at(minute + own - other) == other) {
-    :first
-  } else {
-    :only
-  }
-}
 
 // The rest of this file states the rules for the claims, apart from the code that follows them.
 
@@ -212,32 +120,10 @@ pub spec fn shown_at(clock: WallClock, day: Int, minute: Int) -> Int {
   (minute * 60 + ahead).floor_div(60) - day * 1440 - 720
 }
 
-// No zone is a whole day from UTC, so the clock can't have reached noon before the range here.
-pub spec fn is_first_noon(minute: Int, clock: WallClock, day: Int) -> Bool {
-  minute >= day * 1440 - 720
-    and shown_at(clock, day, minute) >= 0
-    and every earlier in day * 1440 - 720..minute { shown_at(clock, day, earlier) < 0 }
-}
-
 // A Moment only reaches 18,000 years from 1970. No night is near that, but a spec needs an answer.
-spec fn offset_on(clock: WallClock, minute: Int) -> Int {
+pub spec fn offset_on(clock: WallClock, minute: Int) -> Int {
   if not (-576_460_752_304 <= minute * 60 <= 576_460_752_303) { return 0 }
   clock.rules.offset_at(Moment.from_seconds(minute * 60)).seconds.floor_div(60)
-}
-
-// No zone is a whole day from UTC, so no minute beyond these ranges can show the same time.
-pub spec fn is_on_pass(pass: Pass, clock: WallClock, minute: Int) -> Bool {
-  shown = minute + offset_on(clock, minute)
-  was_shown = any earlier in minute - 2880..minute { earlier + offset_on(clock, earlier) == shown }
-  is_shown_again = any later in minute + 1..minute + 2880 {
-    later + offset_on(clock, later) == shown
-  }
-
-  match pass {
-    :only => not was_shown and not is_shown_again
-    :first => not was_shown and is_shown_again
-    :second => was_shown
-  }
 }
 
 // A change's offset is that of the latest change before it, or the starting one if there's none.

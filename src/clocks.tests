@@ -1,38 +1,11 @@
 import ./samples { Minutes, change, clock_through, day }
-
-test "an ordinary night runs from local noon for 24 hours" {
-  night = WallClock("Europe/Helsinki").night_of(day("2026-12-21"))
-  expect time.format(moment(night.start)) == "2026-12-21T10:00:00.000Z"
-  expect night.readings == List.filled_by(1440, i => SinceNoon(i))
-  expect night.jumps().is_empty()
-}
-
-test "the autumn change repeats 03:00 to 04:00" {
-  night = WallClock("Europe/Helsinki").night_of(day("2026-10-24"))
-  expect night.readings.size == 1500
-  expect night.jumps() == [Jump { from: 960, to: 900 }]
-  expect night.minute_reaching(930) == night.start + 930
-  expect night.minute_reaching(960) == night.start + 1020
-}
-
-test "the spring change skips 03:00 to 04:00" {
-  night = WallClock("Europe/Helsinki").night_of(day("2027-03-27"))
-  expect night.readings.size == 1380
-  expect night.jumps() == [Jump { from: 900, to: 960 }]
-  expect night.minute_reaching(930) == night.start + 900
-  expect night.minute_reaching(1440) == night.start + 1380
-}
-
-test "Samoa's skipped date leaves two half nights" {
-  clock = WallClock("Pacific/Apia")
-  expect clock.night_of(day("2011-12-29")).jumps() == [Jump { from: 720, to: 1440 }]
-  expect clock.night_of(day("2011-12-30")).jumps() == [Jump { from: 0, to: 720 }]
-}
+import ./timelines { night_of }
 
 test "changes given by hand, in any order, match the named zone" {
   changes = [change("2027-03-28T03:00=+03:00"), change("2026-10-25T04:00=+02:00")]
   date = day(each("2026-10-23", "2026-10-24", "2026-10-25", "2027-03-27", "2027-03-28"))
-  expect WallClock("+03:00", changes).night_of(date) == WallClock("Europe/Helsinki").night_of(date)
+  expect night_of(WallClock("+03:00", changes), date)
+    == night_of(WallClock("Europe/Helsinki"), date)
 }
 
 test "clocks that make no sense are refused" {
@@ -48,21 +21,6 @@ test "a change reads back as it's written" (given: Change) {
   expect Change.read("{given}") == given
 }
 
-test "each minute is in one night, however the clock is changed" (
-  before: Offset,
-  after: Offset,
-  minutes: Minutes,
-) {
-  clock = clock_through(before, day("2027-01-10"), minutes, after)
-  var end = clock.night_of(day("2027-01-07")).start
-  for date in day("2027-01-07").through(day("2027-01-13")) {
-    night = clock.night_of(date)
-    expect night.start == end
-    expect night.readings.all(reading => reading < 1440)
-    end += night.readings.size
-  }
-}
-
 test "a change by hand happens at the minute that's given, from the old offset to the new" (
   before: Offset,
   after: Offset,
@@ -72,17 +30,6 @@ test "a change by hand happens at the minute that's given, from the old offset t
   changes_at = minutes - before
   expect [-9999, -1, 0, 9999].map(later => clock.offset_at(changes_at + later))
     == [before, before, after, after]
-}
-
-test "noon is at the right moment in zones that aren't whole hours from UTC" {
-  (name, date, utc) = each(
-    ("+05:45", "2026-12-21", "06:15"),
-    ("Asia/Kathmandu", "2026-12-21", "06:15"),
-    ("-03:30", "2026-12-21", "15:30"),
-    ("America/St_Johns", "2026-12-21", "15:30"),
-    ("Europe/Helsinki", "1900-12-21", "10:21"),  // Its mean time was 1:39:49 ahead.
-  )
-  expect time.format(moment(WallClock(name).night_of(day(date)).start)) == "{date}T{utc}:00.000Z"
 }
 
 test "a change at a time that another repeats is refused" {
@@ -152,5 +99,5 @@ test "several changes each move the clock, or are refused if they overlap or one
   moving = changes.filter(given => not run.idle.has(given))
   clock = WallClock(name, moving)
   for at, offset in run.offsets { expect clock.offset_at(at - 10) == offset }
-  expect clock.night_of(day("1969-12-31")).jumps().size == moving.size
+  expect night_of(clock, day("1969-12-31")).jumps().size == moving.size
 }

@@ -1,9 +1,11 @@
 // Draws each night's column, with the mark for its window and a tooltip that has the exact times.
 import markup
-import ./clocks { Pass, Timeline, WallClock }
+import ./clocks { WallClock }
 import ./layout { Layout }
+import ./passes { Pass }
 import ./season { Night }
 import ./time_text { length_text, offset_text, reading_text }
+import ./timelines { Timeline }
 import ./times { SinceNoon, next_noon }
 import ./windows { Window }
 
@@ -19,7 +21,7 @@ fn stretches(timeline: Timeline, tour: Window, clock: WallClock) -> List<Stretch
   claim every at in tour.start..tour.end {
     any stretch in result {
       stretch.from <= timeline.readings[at] < stretch.to
-        and clocks.is_on_pass(stretch.pass, clock, timeline.start + at)
+        and passes.is_on_pass(stretch.pass, clock, timeline.start + at)
     }
   }
 
@@ -27,13 +29,13 @@ fn stretches(timeline: Timeline, tour: Window, clock: WallClock) -> List<Stretch
     stretch.from < stretch.to and is_within(stretch, timeline, tour, clock)
   }
 
-  passes = clock.passes(timeline.start + tour.start, timeline.start + tour.end)
+  tour_passes = passes.between(clock, timeline.start + tour.start, timeline.start + tour.end)
   var found = List<Stretch>()
   for at, reading in timeline.readings[tour.start..tour.end] {
-    if edit found.last() is some(last) and last.to == reading and last.pass == passes[at] {
+    if edit found.last() is some(last) and last.to == reading and last.pass == tour_passes[at] {
       last.to += 1
     } else {
-      found.push(Stretch { from: reading, to: reading + 1, pass: passes[at] })
+      found.push(Stretch { from: reading, to: reading + 1, pass: tour_passes[at] })
     }
   }
 
@@ -145,7 +147,7 @@ spec fn is_within(stretch: Stretch, timeline: Timeline, tour: Window, clock: Wal
   every shown in stretch.from..stretch.to {
     any at in tour.start..tour.end {
       timeline.readings.get(at) == shown
-        and clocks.is_on_pass(stretch.pass, clock, timeline.start + at)
+        and passes.is_on_pass(stretch.pass, clock, timeline.start + at)
     }
   }
 }

@@ -79,7 +79,7 @@ test "wherever a tour is around a clock change, its tooltip has its real start a
   (offset, changed) = each(("+01:00", "03:00 to 02:00"), ("+03:00", "03:00 to 04:00"))
   clock = WallClock("+02:00", [change("2026-12-09T03:00={offset}")])
   date = day("2026-12-08")
-  timeline = clock.night_of(date)
+  timeline = timelines.night_of(clock, date)
 
   // The clock changes at minute 900.
   edges = [600, 720, 899, 900, 901, 960, 1000]

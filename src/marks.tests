@@ -7,6 +7,7 @@ import ./layout { Layout }
 import ./readback { column_of, marks_of, night_groups, number, rectangles, tooltip_of }
 import ./samples { Minutes, change, clock_through, day, hours, inari, usual_start }
 import ./season { Night, Request }
+import ./timelines
 import ./times { Offset }
 import ./windows { Window }
 
@@ -137,7 +138,7 @@ fn expect_marks(clock: WallClock, wait: Int, length: Int) {
   }
 
   for date in day("2026-12-06").through(day("2026-12-09")) {
-    timeline = clock.night_of(date)
+    timeline = timelines.night_of(clock, date)
 
     // No tour has a time from before its night's noon.
     var start = wait

@@ -1,9 +1,10 @@
 // Works out each night of a season, and its best tour window.
 import time { Date }
 import zone
-import ./clocks { ShownTime, Timeline, WallClock }
+import ./clocks { ShownTime, WallClock }
 import ./sky { Place, Sky }
 import ./time_off { TimeOff }
+import ./timelines { Timeline }
 import ./times
 import ./tour_terms { Terms, UsualStart }
 import ./windows { Glow, Minute, Outcome, Window }
@@ -92,7 +93,7 @@ fn observe(place: Place, timeline: Timeline) -> List<Minute> {
 
 fn plan_night(request: Request, date: Date) -> Night {
   claim result.date == date
-  claim result.timeline == request.clock.night_of(date)
+  claim result.timeline == timelines.night_of(request.clock, date)
 
   // A night off never has a tour. Any other night's outcome goes by its own sky and the terms, and
   // a usual start can only move its tour.
@@ -146,7 +147,7 @@ fn plan_night(request: Request, date: Date) -> Night {
   }
 
   proof margin_is_safe(request.terms.max_sun_height)
-  timeline = request.clock.night_of(date)
+  timeline = timelines.night_of(request.clock, date)
   if time_off.is_off(date, request.off) { return Night { date, timeline, outcome: :no_tour(:off) } }
   minutes = observe(request.place, timeline)
   var outcome = windows.choose(minutes, request.terms)
@@ -181,7 +182,7 @@ spec fn is_same_but_for_start(outcome: Outcome, other: Outcome) -> Bool {
   }
 }
 
-// `WallClock.night_of` claims this of every minute of a night.
+// `timelines.night_of` claims this of every minute of a night.
 spec fn follows_clock(night: Night, clock: WallClock, at: Int) -> Bool {
   Int(night.timeline.readings[at])
     == clocks.shown_at(clock, night.date.day_number(), night.timeline.start + at)

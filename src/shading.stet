@@ -1,10 +1,10 @@
 // Draws the curved bands of daylight, twilight and moonlight.
 import markup
-import ./clocks { Timeline }
 import ./contours { Grid }
 import ./layout { Layout }
 import ./season { Night }
 import ./sky { Place }
+import ./timelines { Timeline }
 import ./times { SinceNoon, next_noon }
 
 pub const night_color: Str = "#070b1a"
