@@ -1,34 +1,9 @@
 // The guide's clock: its offset from UTC, and what it shows, at each real minute.
-import time { Date }
 import tzdata
 import zone
-import ./time_text { clock_time_text, offset_text, parse_clock_time, parse_offset }
-import ./times { LocalMinute, Offset, SinceMidnight, SinceNoon, moment }
-
-// When the clock reaches `time_of_day` on `date`, it's set to a new offset.
-pub data Change { date: Date, time_of_day: SinceMidnight, offset: Offset }
-
-pub fn Change.when_text(self) -> Text { "{@date}T{clock_time_text(@time_of_day)}" }
-
-pub Change is Shown {
-  fn text(self) -> Text { "{@when_text()}={offset_text(@offset)}" }
-}
-
-pub Change is FromText {
-  misfit = "has to be like 2026-10-25T04:00=+02:00"
-
-  fn read(text: Str) -> Change? {
-    (when, some(offset)) = text.cut('=') else return none
-    (date, some(time_of_day)) = when.cut('T') else return none
-    Change {
-      date: try Date.parse(date),
-      time_of_day: try parse_clock_time(time_of_day),
-      offset: try parse_offset(offset),
-    }
-  }
-}
-
-fn Change.due(self) -> LocalMinute { @time_of_day.on(@date) }
+import ./clock_changes { Change, is_idle }
+import ./time_text { parse_offset }
+import ./times { Offset, SinceNoon, moment }
 
 pub type ClockError = unknown_zone | zone_has_changes | changes_overlap | changes_nothing(Change)
 
@@ -43,8 +18,6 @@ pub fn ClockError.message(self) -> LogLine {
 
 pub type WallClock { rules: zone.Zone, pub readonly name: Text }
 
-fn zone_offset(offset: Offset) -> zone.Offset { zone.Offset { seconds: offset * 60, name: "" } }
-
 // `name` is a zone of the tz database, or the offset before the earliest of `changes`.
 pub fn WallClock.new(name: Str, changes: [Change] = []) -> WallClock {
   // No change is accepted that gives the clock the offset that it has until then.
@@ -52,49 +25,34 @@ pub fn WallClock.new(name: Str, changes: [Change] = []) -> WallClock {
     every change in changes { not is_idle(change, start, changes) }
   }
 
-  first = parse_offset(name) else {
-    rules = tzdata.load(name) else fail ClockError.unknown_zone
-    if not changes.is_empty() { fail ClockError.zone_has_changes }
-    return WallClock { rules, name }
-  }
-
-  var steps = List<(Moment, zone.Offset)>(), offset = first, first_idle: Change? = none
-  var last_minute = Int.min_value(), last_due = LocalMinute(Int.min_value())
-  in_order = changes.sorted_by(change => change.due())
-  for at, change in in_order {
-    invariant if at == 0 {
-      offset == first
-    } else {
-      offset == in_order[at - 1].offset and last_due == in_order[at - 1].due()
-    }
-
-    invariant if first_idle is none {
-      every i in 0..at { not is_idle(in_order[i], first, changes) }
-    }
-
-    invariant every i in 0..at {
-      every j in 0..i { in_order[j].due() < in_order[i].due() }
-    }
-
-    minute = change.due().real_minute(offset)
-    is_skipped = minute <= last_minute
-    repeats_last = min(change.due(), times.local_minute(minute, change.offset)) <= last_due
-    if is_skipped or repeats_last { fail ClockError.changes_overlap }
-    if change.offset == offset and first_idle is none { first_idle = change }
-    steps.push((moment(minute), zone_offset(change.offset)))
-    offset = change.offset
-    last_minute = minute
-    last_due = change.due()
-  }
-
-  // This waits until the end, since an overlap is reported first even if it comes later.
-  if first_idle is some(idle) { fail ClockError.changes_nothing(idle) }
-
-  WallClock {
-    rules: zone.Zone.from_changes(zone_offset(first), steps),
-    name: "UTC{name}" + if changes.is_empty() { "" } else { " with changes" },
+  if parse_offset(name) is some(first) {
+    suffix = if changes.is_empty() { "" } else { " with changes" }
+    WallClock { rules: rules_by_hand(first, changes), name: "UTC{name}{suffix}" }
+  } else {
+    WallClock { rules: named_rules(name, changes), name }
   }
 }
+
+fn named_rules(name: Str, changes: [Change]) -> zone.Zone {
+  rules = tzdata.load(name) else fail ClockError.unknown_zone
+  if not changes.is_empty() { fail ClockError.zone_has_changes }
+  rules
+}
+
+fn rules_by_hand(first: Offset, changes: [Change]) -> zone.Zone {
+  switches = clock_changes.in_order(first, changes)
+
+  // An overlap is reported first, even if it comes after a change that changes nothing.
+  if clock_changes.has_overlap(switches) { fail ClockError.changes_overlap }
+  if switches.first_where(switch => switch.changes_nothing()) is some(idle) {
+    fail ClockError.changes_nothing(idle.change)
+  }
+
+  steps = switches.map(switch => (moment(switch.minute()), zone_offset(switch.change.offset)))
+  zone.Zone.from_changes(zone_offset(first), steps)
+}
+
+fn zone_offset(offset: Offset) -> zone.Offset { zone.Offset { seconds: offset * 60, name: "" } }
 
 // The odd seconds of old local mean times are dropped.
 pub fn WallClock.offset_at(self, minute: Int) -> Offset {
@@ -124,17 +82,4 @@ pub spec fn shown_at(clock: WallClock, day: Int, minute: Int) -> Int {
 pub spec fn offset_on(clock: WallClock, minute: Int) -> Int {
   if not (-576_460_752_304 <= minute * 60 <= 576_460_752_303) { return 0 }
   clock.rules.offset_at(Moment.from_seconds(minute * 60)).seconds.floor_div(60)
-}
-
-// A change's offset is that of the latest change before it, or the starting one if there's none.
-spec fn is_idle(change: Change, start: Offset, changes: [Change]) -> Bool {
-  if every other in changes { other.due() >= change.due() } {
-    change.offset == start
-  } else {
-    any previous in changes {
-      previous.offset == change.offset
-        and previous.due() < change.due()
-        and every other in changes { not (previous.due() < other.due() < change.due()) }
-    }
-  }
 }

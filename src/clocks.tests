@@ -1,5 +1,7 @@
 import ./samples { Minutes, change, clock_through, day }
+import ./time_text { offset_text }
 import ./timelines { night_of }
+import ./times { SinceMidnight }
 
 test "changes given by hand, in any order, match the named zone" {
   changes = [change("2027-03-28T03:00=+03:00"), change("2026-10-25T04:00=+02:00")]
@@ -15,10 +17,6 @@ test "clocks that make no sense are refused" {
   expect WallClock("+02:00", [spring, change("2027-03-28T03:30=+02:00")]) fails :changes_overlap
   expect WallClock("+02:00", [spring, change("2027-03-28T04:00=+02:00")]) fails :changes_overlap
   expect WallClock("+04:00", [spring, spring]) fails :changes_overlap
-}
-
-test "a change reads back as it's written" (given: Change) {
-  expect Change.read("{given}") == given
 }
 
 test "a change by hand happens at the minute that's given, from the old offset to the new" (

@@ -1,7 +1,8 @@
 // The command line, and the request that it stands for.
 import cli
 import time { Date }
-import ./clocks { Change, WallClock }
+import ./clock_changes { Change }
+import ./clocks { WallClock }
 import ./season { Request }
 import ./sky { Latitude, Longitude, Place }
 import ./time_off { TimeOff }

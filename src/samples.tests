@@ -1,6 +1,7 @@
 // The inputs that the tests of several modules share.
 import time { Date }
-import ./clocks { Change, WallClock }
+import ./clock_changes { Change }
+import ./clocks { WallClock }
 import ./season { Request }
 import ./sky { Place }
 import ./time_off { TimeOff }
