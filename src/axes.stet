@@ -1,6 +1,7 @@
 // Draws the dates, the hours and the edges of the working hours.
 import markup
 import time
+import ./labels { label }
 import ./layout { Layout }
 import ./season { Night }
 import ./time_text { reading_text }
@@ -9,13 +10,6 @@ import ./tour_terms { Hours }
 
 // Columns this wide have room for a number each.
 const numbered_column_width = 16
-
-pub fn label(class: Str, x: F64, y: F64, text: Str) -> Html {
-  """
-    <text class="{class}" x="{x}" y="{y}">{text}</text>
-
-    """
-}
 
 fn level_line(class: Str, page: Layout, reading: SinceNoon) -> Html {
   """

@@ -1,7 +1,7 @@
 // The heading above the chart, and the legend and the terms below it.
 import markup
-import ./axes { label }
 import ./columns
+import ./labels { label }
 import ./layout
 import ./season { Night, Request }
 import ./shading { SunBand }
@@ -55,6 +55,24 @@ const swatch_y = layout.bottom + 80
 const swatch_height = 14
 const caption_y = layout.bottom + 109
 
+// Under the captions come a line on the terms and then, if it's needed, one on half marks.
+const line_height = 16
+const terms_y = layout.bottom + 137
+const halves_y = terms_y + line_height
+
+// The legend's groups stand in a row. The sun's has a swatch for each band, and one for night.
+const group_gap = 40
+const sun_swatch_width = 84
+const moon_swatch_width = 56
+const sun_x = layout.left
+const moon_x = sun_x + (SunBand.all.size + 1) * sun_swatch_width + group_gap
+const tours_x = moon_x + shading.moon_levels.size * moon_swatch_width + group_gap
+
+// Each sign in the group for tours leaves room for its caption before the next.
+const working_x = tours_x + 104
+const change_x = working_x + 112
+const off_x = change_x + 100
+
 fn swatch(x: Int, width: Int, color: Str, opacity: F64 = 1.0) -> Html {
   """
     <rect x="{x}" y="{swatch_y}" width="{width}" height="{swatch_height}" fill="{color}" fill-opacity="{opacity}"/>
@@ -65,29 +83,28 @@ fn swatch(x: Int, width: Int, color: Str, opacity: F64 = 1.0) -> Html {
 fn caption(x: Int, text: Str) -> Html { label("caption", F64(x), F64(caption_y), text) }
 fn group_heading(x: Int, text: Str) -> Html { label("major", F64(x), F64(heading_y), text) }
 
-fn sun_legend(left: Int) -> Html {
-  width = 84
+fn sun_legend() -> Html {
   shades =
     SunBand.all.reversed().map(band => (band.color, band.label)) + [(shading.night_color, "Night")]
-  var parts: List<Html> = [group_heading(left, "Daylight and twilight")]
+  var parts: List<Html> = [group_heading(sun_x, "Daylight and twilight")]
   for at, (color, name) in shades {
-    parts.push(swatch(left + at * width, width, color))
-    parts.push(caption(left + at * width, name))
+    x = sun_x + at * sun_swatch_width
+    parts.push(swatch(x, sun_swatch_width, color))
+    parts.push(caption(x, name))
   }
 
   "{parts}"
 }
 
 // The swatches are stacked as the bands are, so that they come out in the same colors.
-fn moon_legend(left: Int) -> Html {
-  width = 56
-  right = left + width * shading.moon_levels.size
+fn moon_legend() -> Html {
+  right = moon_x + moon_swatch_width * shading.moon_levels.size
   var parts: List<Html> = [
-    group_heading(left, "Moonlight (the brightest full moon is 100%)"),
-    swatch(left, right - left, shading.night_color),
+    group_heading(moon_x, "Moonlight (the brightest full moon is 100%)"),
+    swatch(moon_x, right - moon_x, shading.night_color),
   ]
   for at, percent in shading.moon_levels {
-    x = left + at * width
+    x = moon_x + at * moon_swatch_width
     parts.push(swatch(x, right - x, shading.moon_color, shading.moon_opacity))
     parts.push(caption(x, "{percent}%+"))
   }
@@ -95,32 +112,28 @@ fn moon_legend(left: Int) -> Html {
   "{parts}"
 }
 
-fn marks_legend(left: Int) -> Html {
+fn tours_legend() -> Html {
   """
-    {group_heading(left, "Tours")}<path class="window" d="M{left},{swatch_y}h4v14h-4zm7,0h4v14h-4zm7,0h4v14h-4z"/>
-    {caption(left, "Best window")}<path class="working" d="M{left + 104},{swatch_y + 7}h76"/>
-    {caption(left + 104, "Working hours")}<path class="change" d="M{left + 216},{swatch_y}h6v14h-6z"/>
-    {caption(left + 216, "Clock change")}
+    {group_heading(tours_x, "Tours")}<path class="window" d="M{tours_x},{swatch_y}h4v14h-4zm7,0h4v14h-4zm7,0h4v14h-4z"/>
+    {caption(tours_x, "Best window")}<path class="working" d="M{working_x},{swatch_y + 7}h76"/>
+    {caption(working_x, "Working hours")}<path class="change" d="M{change_x},{swatch_y}h6v14h-6z"/>
+    {caption(change_x, "Clock change")}
     """
 }
 
-fn off_legend(left: Int) -> Html {
-  sign = columns.off_sign(F64(left + 3), swatch_y + 2, swatch_y + swatch_height - 3)
-  "{sign}\n{caption(left, "Night off")}"
+fn off_legend() -> Html {
+  sign = columns.off_sign(F64(off_x + 3), swatch_y + 2, swatch_y + swatch_height - 3)
+  "{sign}\n{caption(off_x, "Night off")}"
 }
 
 const halves_text: Str = "Where the clock repeats a time, a mark's left half is the first pass, before the clock goes back, and its right half is the second pass."
 
-pub fn legend(request: Request, nights: [Night]) -> Html {
-  left = layout.left
-  rule = label("facts", F64(left), F64(caption_y + 28), terms_text(request.terms))
-  off: Html = if count_off(nights) > 0 { off_legend(left + 1096) } else { "" }
-  has_halves = nights.any(night => columns.has_half_mark(night, request.clock))
-  halves: Html = if has_halves {
-    label("facts", F64(left), F64(caption_y + 44), halves_text)
-  } else {
-    ""
-  }
+fn footnote(y: Int, text: Str) -> Html { label("facts", F64(layout.left), F64(y), text) }
 
-  "{sun_legend(left)}{moon_legend(left + 460)}{marks_legend(left + 780)}{off}{rule}{halves}"
+pub fn legend(request: Request, nights: [Night]) -> Html {
+  off: Html = if count_off(nights) > 0 { off_legend() } else { "" }
+  terms = footnote(terms_y, terms_text(request.terms))
+  has_halves = nights.any(night => columns.has_half_mark(night, request.clock))
+  halves: Html = if has_halves { footnote(halves_y, halves_text) } else { "" }
+  "{sun_legend()}{moon_legend()}{tours_legend()}{off}{terms}{halves}"
 }

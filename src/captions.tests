@@ -53,7 +53,7 @@ test "the terms give a step that's over a minute" {
 }
 
 test "each caption for moonlight is under as many layers as the chart gives that light" {
-  tags = moon_legend(0).text().split('<').map(tag => "{tag}")
+  tags = moon_legend().text().split('<').map(tag => "{tag}")
   layers = tags.filter(tag => attribute(tag, "fill") == shading.moon_color)
   captions = tags.filter(tag => attribute(tag, "class") == "caption")
   expect captions.size == 5
