@@ -130,10 +130,9 @@ const halves_text: Str = "Where the clock repeats a time, a mark's left half is 
 
 fn footnote(y: Int, text: Str) -> Html { label("facts", F64(layout.left), F64(y), text) }
 
-pub fn legend(request: Request, nights: [Night]) -> Html {
+pub fn legend(terms: Terms, nights: [Night], has_half_mark: Bool) -> Html {
   off: Html = if count_off(nights) > 0 { off_legend() } else { "" }
-  terms = footnote(terms_y, terms_text(request.terms))
-  has_halves = nights.any(night => columns.has_half_mark(night, request.clock))
-  halves: Html = if has_halves { footnote(halves_y, halves_text) } else { "" }
-  "{sun_legend()}{moon_legend()}{tours_legend()}{off}{terms}{halves}"
+  rule = footnote(terms_y, terms_text(terms))
+  halves: Html = if has_half_mark { footnote(halves_y, halves_text) } else { "" }
+  "{sun_legend()}{moon_legend()}{tours_legend()}{off}{rule}{halves}"
 }

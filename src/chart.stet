@@ -22,9 +22,11 @@ pub fn draw(request: Request, title: Str) -> Text {
 
   nights = season.plan(request)
   page = Layout(nights.size)
-  var night_columns = List<Html>()
+  var night_columns = List<Html>(), has_half_mark = false
   for position, night in nights {
-    night_columns.push(columns.draw(page, position, night, request.clock))
+    column = columns.draw(page, position, night, request.clock)
+    if column.has_half_mark { has_half_mark = true }
+    night_columns.push(column.svg)
   }
 
   width = page.page_width()
@@ -34,7 +36,7 @@ pub fn draw(request: Request, title: Str) -> Text {
     {style}<rect class="page" width="{width}" height="{page_height}"/>
     {shading.draw(page, request.place, nights)}
     {axes.hours(page)}{axes.dates(page, nights)}{axes.working_hours(page, request.terms.hours)}
-    {phases.draw(page, request.place, nights)}{night_columns}{captions.heading(title, request, nights)}{captions.legend(request, nights)}</svg>
+    {phases.draw(page, request.place, nights)}{night_columns}{captions.heading(title, request, nights)}{captions.legend(request.terms, nights, has_half_mark)}</svg>
 
     """
   svg.xml()

@@ -1,68 +1,23 @@
 // Draws each night's column, with the mark for its window and a tooltip that has the exact times.
 import markup
 import ./clocks { WallClock }
-import ./layout { Layout }
-import ./passes { Pass }
+import ./layout { Layout, Stretch }
+import ./marks
 import ./season { Night }
 import ./time_text { length_text, offset_text, reading_text }
-import ./timelines { Timeline }
-import ./times { SinceNoon, next_noon }
+import ./times { next_noon }
 import ./windows { Window }
 
-const max_mark_width = 10.0
 const off_color: Str = "#a67fe0"
 
-// A part of a column.
-data Stretch { from: SinceNoon, to: SinceNoon, pass: Pass = :only }
+// A box is a whole column, or a clock change in it. It can't be a mark, so that `draw`'s claim on
+// marks.draw covers them all.
+type BoxClass = column | change
 
-// A tour is one stretch, unless the clock changes during it, or repeats some of its times.
-fn stretches(timeline: Timeline, tour: Window, clock: WallClock) -> List<Stretch> {
-  // The marks cover every minute of the tour, on its own pass of the clock, and no other.
-  claim every at in tour.start..tour.end {
-    any stretch in result {
-      stretch.from <= timeline.readings[at] < stretch.to
-        and passes.is_on_pass(stretch.pass, clock, timeline.start + at)
-    }
-  }
-
-  claim every stretch in result {
-    stretch.from < stretch.to and is_within(stretch, timeline, tour, clock)
-  }
-
-  tour_passes = passes.between(clock, timeline.start + tour.start, timeline.start + tour.end)
-  var found = List<Stretch>()
-  for at, reading in timeline.readings[tour.start..tour.end] {
-    if edit found.last() is some(last) and last.to == reading and last.pass == tour_passes[at] {
-      last.to += 1
-    } else {
-      found.push(Stretch { from: reading, to: reading + 1, pass: tour_passes[at] })
-    }
-  }
-
-  found
-}
-
-pub fn has_half_mark(night: Night, clock: WallClock) -> Bool {
-  night.outcome is :tour(window)
-    and stretches(night.timeline, window, clock).any(stretch => stretch.pass is not :only)
-}
-
-fn box(class: Str, x: F64, width: F64, stretch: Stretch) -> Html {
-  top = layout.y(stretch.from)
-  height = layout.y(stretch.to) - top
+fn box(class: BoxClass, x: F64, width: F64, stretch: Stretch) -> Html {
   """
-    <rect class="{class}" x="{x}" y="{top}" width="{width}" height="{height}"/>
+    <rect class="{class.name}" x="{x}" y="{stretch.top()}" width="{width}" height="{stretch.height()}"/>
     """
-}
-
-// `x` and `width` are those of a full mark.
-fn mark(x: F64, width: F64, stretch: Stretch) -> Html {
-  half = width / 2.0
-  match stretch.pass {
-    :only => box("window", x, width, stretch)
-    :first => box("window", x, half, stretch)
-    :second => box("window", x + half, half, stretch)
-  }
 }
 
 // The sign of a night off is a faint dashed line down its column, which leaves the marks and the
@@ -101,19 +56,14 @@ fn tooltip(night: Night, clock: WallClock) -> Text {
   text
 }
 
-pub fn draw(page: Layout, position: Int, night: Night, clock: WallClock) -> Html {
-  // A mark is only drawn over the times of the night's window, so a night without one has none.
-  claim before box(class, _, _, marked) {
-    if class == "window" {
-      night.outcome is :tour(tour) and every shown in marked.from..marked.to {
-        night.timeline.readings[tour.start..tour.end].has(shown)
-      }
-    }
-  }
+// The legend only explains half marks if some column has one.
+pub data Column { svg: Html, has_half_mark: Bool }
 
-  // A mark is never drawn for a pass of the clock on which the guide isn't out.
-  claim before mark(_, _, marked) {
-    night.outcome is :tour(tour) and is_within(marked, night.timeline, tour, clock)
+pub fn draw(page: Layout, position: Int, night: Night, clock: WallClock) -> Column {
+  // A mark is only drawn over the times of the night's tour, on the pass of the clock on which the
+  // guide is out. So a night without a tour has none.
+  claim before marks.draw(_, _, marked) {
+    night.outcome is :tour(tour) and marks.is_within(marked, tour, night.timeline, clock)
   }
 
   // Every night off has the sign, and no other night does.
@@ -121,33 +71,24 @@ pub fn draw(page: Layout, position: Int, night: Night, clock: WallClock) -> Html
 
   left = F64(page.column_left(position))
   width = F64(page.column_width)
-  var parts: List<Html> = [box("column", left, width, Stretch { from: 0, to: next_noon })]
+  var shapes: List<Html> = [box(:column, left, width, Stretch { from: 0, to: next_noon })]
   for jump in night.timeline.jumps() {
     // A clock can be set back to before noon, which is above the chart.
     changed = Stretch { from: max(min(jump.from, jump.to), 0), to: max(jump.from, jump.to) }
-    parts.push(box("change", left, width, changed))
+    shapes.push(box(:change, left, width, changed))
   }
 
-  if night.outcome is :tour(window) {
-    mark_width = min((width * 0.6).round(), max_mark_width)
-    for stretch in stretches(night.timeline, window, clock) {
-      parts.push(mark(left + (width - mark_width) / 2.0, mark_width, stretch))
-    }
+  var has_half_mark = false
+  if night.outcome is :tour(tour) {
+    mark = marks.parts_of(tour, night.timeline, clock)
+    for part in mark { shapes.push(marks.draw(left, width, part)) }
+    has_half_mark = mark.any(part => part.is_half())
   }
 
   if night.outcome is :no_tour(:off) {
-    parts.push(off_sign(left + width / 2.0, layout.top, layout.bottom))
+    shapes.push(off_sign(left + width / 2.0, layout.top, layout.bottom))
   }
 
-  "<g class=\"night\"><title>{tooltip(night, clock)}</title>{parts}</g>\n"
-}
-
-// This states the rule for the claims. The tour has each of the stretch's times, on that pass.
-spec fn is_within(stretch: Stretch, timeline: Timeline, tour: Window, clock: WallClock) -> Bool {
-  every shown in stretch.from..stretch.to {
-    any at in tour.start..tour.end {
-      timeline.readings.get(at) == shown
-        and passes.is_on_pass(stretch.pass, clock, timeline.start + at)
-    }
-  }
+  svg: Html = "<g class=\"night\"><title>{tooltip(night, clock)}</title>{shapes}</g>\n"
+  Column { svg, has_half_mark }
 }

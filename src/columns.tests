@@ -6,6 +6,7 @@ import ./readback {
 }
 import ./samples { change, day, hours, inari, nights_off }
 import ./season { Request }
+import ./timelines
 
 test "each night has one column, and a mark only if it has a window" {
   var request = inari("2028-02-20", "2028-03-03")
@@ -22,9 +23,9 @@ test "each night has one column, and a mark only if it has a window" {
     expect (column.from, column.to) == (0, 1440)
     edge += column.width
 
-    marks = marks_of(group)
-    expect marks.size == if nights[position].outcome is :no_tour(_) { 0 } else { 1 }
-    expect marks.all(mark => column.x < mark.x and mark.x + mark.width < edge)
+    drawn = marks_of(group)
+    expect drawn.size == if nights[position].outcome is :no_tour(_) { 0 } else { 1 }
+    expect drawn.all(mark => column.x < mark.x and mark.x + mark.width < edge)
   }
 }
 
@@ -86,7 +87,7 @@ test "wherever a tour is around a clock change, its tooltip has its real start a
   for at, start in edges {
     for end in edges[at + 1..] {
       night = Night { date, timeline, outcome: :tour(Window { start, end }) }
-      tooltip = tooltip_of(draw(Layout(1), 0, night, clock).text())
+      tooltip = tooltip_of(draw(Layout(1), 0, night, clock).svg.text())
       ["Tue", "2026-12-08:", "tour", "from", from, from_offset, "to", to, to_offset, ..] =
         tooltip.words().list() else panic("no times")
       expect moment_of(from, from_offset) == date.start_of_day() + 10h + 1m * start

@@ -35,3 +35,9 @@ pub fn Layout.column_left(self, night: Int) -> Int { left + night * @column_widt
 pub fn Layout.x(self, nights: F64) -> F64 { F64(left) + (nights + 0.5) * F64(@column_width) }
 
 pub fn y(reading: SinceNoon) -> F64 { F64(top) + F64(Int(reading) * height) / F64(day_minutes) }
+
+// A part of a column, from one time down to another.
+pub data Stretch { from: SinceNoon, to: SinceNoon }
+
+pub fn Stretch.top(self) -> F64 { y(@from) }
+pub fn Stretch.height(self) -> F64 { y(@to) - y(@from) }

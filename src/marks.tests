@@ -1,15 +1,11 @@
-// A tour's mark is at its times, and in the half for each pass of the clock.
 import zone
 import ./chart
-import ./clocks { WallClock }
 import ./columns
 import ./layout { Layout }
 import ./readback { column_of, marks_of, night_groups, number, rectangles, tooltip_of }
 import ./samples { Minutes, change, clock_through, day, hours, inari, usual_start }
 import ./season { Night, Request }
-import ./timelines
 import ./times { Offset }
-import ./windows { Window }
 
 // Returns each mark's distance from the middle of its column, its width, and its times.
 fn placed_marks(group: Str) -> List<(F64, F64, Text)> {
@@ -154,7 +150,7 @@ fn expect_marks(clock: WallClock, wait: Int, length: Int) {
 
     if end == start { continue }
     night = Night { date, timeline, outcome: :tour(Window { start, end }) }
-    group = columns.draw(Layout(1), 0, night, clock).text()
+    group = columns.draw(Layout(1), 0, night, clock).svg.text()
 
     // The mark is from 617 to 627 pixels across.
     expect [616.9, 617.1, 621.9, 622.1, 626.9, 627.1].map(x => marked_at(group, x))

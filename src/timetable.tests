@@ -79,7 +79,7 @@ test "however the clock changes, the times are the tour's, the tooltip's and on 
 
   for night in season.plan(request) {
     line = row(night, request.clock)
-    group = columns.draw(Layout(1), 0, night, request.clock).text()
+    group = columns.draw(Layout(1), 0, night, request.clock).svg.text()
     expect_agreement(tooltip_of(group), line.trim())
     :tour(window) = night.outcome else continue
     fields = line.split(',').list()
