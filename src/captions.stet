@@ -19,7 +19,7 @@ fn count_off(nights: [Night]) -> Int { nights.count(night => night.outcome is :n
 // A tour counts if the clock shows the usual time at its start, whether or not it was moved there.
 fn usual_text(usual: UsualStart, tours: Int, nights: [Night]) -> Text {
   on_time = nights.count(night => {
-    night.outcome is :tour(window) and night.timeline.readings[window.start] == usual.reading
+    night.outcome is :tour(tour) and night.timeline.readings[tour.start] == usual.reading
   })
 
   "usual start {usual} on {on_time} of {tours.with_noun("tour", "tours")}"

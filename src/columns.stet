@@ -1,4 +1,4 @@
-// Draws each night's column, with the mark for its window and a tooltip that has the exact times.
+// Draws each night's column, with the mark for its tour and a tooltip that has the exact times.
 import markup
 import ./clocks { WallClock }
 import ./layout { Layout, Stretch }
@@ -29,8 +29,8 @@ pub fn off_sign(x: F64, top: Int, bottom: Int) -> Html {
     """
 }
 
-fn tour_text(night: Night, window: Window, clock: WallClock) -> Text {
-  (from, to) = night.times_of(window, clock)
+fn tour_text(night: Night, tour: Window, clock: WallClock) -> Text {
+  (from, to) = night.times_of(tour, clock)
   var start = reading_text(from.reading)
   var end = reading_text(to.reading)
   if not night.timeline.jumps().is_empty() {
@@ -39,16 +39,16 @@ fn tour_text(night: Night, window: Window, clock: WallClock) -> Text {
     end += " UTC{offset_text(to.offset)}"
   }
 
-  "tour from {start} to {end} ({length_text(window.end - window.start)})"
+  "tour from {start} to {end} ({length_text(tour.end - tour.start)})"
 }
 
 fn tooltip(night: Night, clock: WallClock) -> Text {
-  tour = match night.outcome {
-    :tour(window) => tour_text(night, window, clock)
+  outcome = match night.outcome {
+    :tour(tour) => tour_text(night, tour, clock)
     :no_tour(reason) => "no tour ({reason.name})"
   }
 
-  var text = "{night.weekday_text()} {night.date}: {tour}"
+  var text = "{night.weekday_text()} {night.date}: {outcome}"
   for jump in night.timeline.jumps() {
     text += "; the clock goes from {reading_text(jump.from)} to {reading_text(jump.to)}"
   }

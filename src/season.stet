@@ -1,4 +1,5 @@
-// Works out each night of a season, and its best tour window.
+// Works out each night of a season, and its tour.
+// Here `best` is a night's best window, and `tour` is where the tour ends up after any usual start.
 import time { Date }
 import zone
 import ./clocks { ShownTime, WallClock }
@@ -6,7 +7,7 @@ import ./sky { Place, Sky }
 import ./time_off { TimeOff }
 import ./timelines { Timeline }
 import ./times
-import ./tour_terms { Terms, UsualStart }
+import ./tour_terms { Terms, UsualStart, is_at_work, is_on_step }
 import ./windows { Glow, Minute, Outcome, Window }
 
 // `first` and `last` are the dates on which the first and last nights begin.
@@ -25,14 +26,14 @@ pub data Night { date: Date, timeline: Timeline, outcome: Outcome }
 pub fn Night.weekday_text(self) -> Text { zone.format("%a", @date.start_of_day()) }
 
 // Returns a tour's start and end, on the clock as it's set in the tour's first and last minutes.
-pub fn Night.times_of(self, window: Window, clock: WallClock) -> (ShownTime, ShownTime) {
+pub fn Night.times_of(self, tour: Window, clock: WallClock) -> (ShownTime, ShownTime) {
   // Each time, less its offset, is the real minute, however the clock changes.
-  claim if follows_clock(self, clock, window.start) and follows_clock(self, clock, window.end - 1) {
-    real_minute(@date, result.0) == @timeline.start + window.start
-      and real_minute(@date, result.1) == @timeline.start + window.end
+  claim if follows_clock(self, clock, tour.start) and follows_clock(self, clock, tour.end - 1) {
+    real_minute(@date, result.0) == @timeline.start + tour.start
+      and real_minute(@date, result.1) == @timeline.start + tour.end
   }
 
-  (first, last) = (window.start, window.end - 1)
+  (first, last) = (tour.start, tour.end - 1)
   start = ShownTime {
     reading: @timeline.readings[first],
     offset: clock.offset_at(@timeline.start + first),
@@ -91,6 +92,7 @@ fn observe(place: Place, timeline: Timeline) -> List<Minute> {
   minutes
 }
 
+// `keeps_the_terms` and `usual_only_moves_tours`, below, say what these claims mean for the guide.
 fn plan_night(request: Request, date: Date) -> Night {
   claim result.date == date
   claim result.timeline == timelines.night_of(request.clock, date)
@@ -101,52 +103,16 @@ fn plan_night(request: Request, date: Date) -> Night {
     result.outcome is :no_tour(:off)
   } else {
     observed = observe(request.place, result.timeline)
-    found = windows.choose(observed, request.terms)
-    windows.is_right(found, observed, request.terms)
-      and if found is :tour(best) and request.usual is some(usual) {
+    chosen = windows.choose(observed, request.terms)
+    windows.is_right(chosen, observed, request.terms)
+      and if chosen is :tour(best) and request.usual is some(usual) {
         result.outcome is :tour(tour)
           and windows.is_placed(tour, best, usual, observed, request.terms)
       } else {
-        result.outcome == found
+        result.outcome == chosen
       }
   }
 
-  // A usual start never changes whether there's a tour, how long it is, or why there's none.
-  claim if not time_off.is_named(date, request.off) {
-    found = windows.choose(observe(request.place, result.timeline), request.terms)
-    is_same_but_for_start(result.outcome, found)
-  }
-
-  // Wherever a tour ends up, it meets all of the guide's terms.
-  claim if result.outcome is :tour(window) {
-    observed = observe(request.place, result.timeline)
-    windows.is_suitable(window.start, window.end, observed, request.terms)
-  }
-
-  // The guide is never sent out at a time that the clock puts outside the working hours.
-  claim if result.outcome is :tour(window) {
-    window.end <= result.timeline.readings.size and every at in window.start..window.end {
-      tour_terms.is_at_work(request.terms.hours, result.timeline.readings[at])
-    }
-  }
-
-  // Nor is the sun too high on any minute of the tour, from its start to its very end.
-  claim if result.outcome is :tour(window) {
-    every at in window.start..window.end {
-      is_sun_below(request.terms.max_sun_height, request.place, result.timeline.start + at)
-    }
-  }
-
-  // The guide never has to round a tour's times by hand.
-  claim if result.outcome is :tour(window) {
-    tour_terms.is_on_step(request.terms.step, Int(result.timeline.readings[window.start]))
-      and tour_terms.is_on_step(
-        request.terms.step,
-        Int(result.timeline.readings[window.end - 1]) + 1,
-      )
-  }
-
-  proof margin_is_safe(request.terms.max_sun_height)
   timeline = timelines.night_of(request.clock, date)
   if time_off.is_off(date, request.off) { return Night { date, timeline, outcome: :no_tour(:off) } }
   minutes = observe(request.place, timeline)
@@ -174,6 +140,49 @@ pub fn plan(request: Request) -> List<Night> {
 }
 
 // The rest of this file states the rules for the claims, apart from the code that follows them.
+
+// These claims name the harms outright, so that a slip in `windows.is_right` or `windows.is_placed`
+// can't hide one.
+pub proof fn keeps_the_terms(request: Request, date: Date) {
+  // Wherever a tour ends up, it meets all of the guide's terms, in the minutes that were observed.
+  claim if plan_night(request, date) returns Night { timeline, outcome: :tour(tour), .. } {
+    windows.is_suitable(tour.start, tour.end, observe(request.place, timeline), request.terms)
+  }
+
+  // The next two add that the hours and the step hold on the night's own timeline. That's where the
+  // list and the chart get their times, and `is_suitable` only sees a copy of it.
+
+  // The guide is never sent out at a time that the clock puts outside the working hours.
+  claim if plan_night(request, date) returns Night { timeline, outcome: :tour(tour), .. } {
+    tour.end <= timeline.readings.size and every at in tour.start..tour.end {
+      is_at_work(request.terms.hours, timeline.readings[at])
+    }
+  }
+
+  // The guide never has to round a tour's times by hand.
+  claim if plan_night(request, date) returns Night { timeline, outcome: :tour(tour), .. } {
+    is_on_step(request.terms.step, Int(timeline.readings[tour.start]))
+      and is_on_step(request.terms.step, Int(timeline.readings[tour.end - 1]) + 1)
+  }
+
+  // This adds that the real sun, without the margin, is low enough up to the tour's very end.
+  claim if plan_night(request, date) returns Night { timeline, outcome: :tour(tour), .. } {
+    every at in tour.start..tour.end {
+      is_sun_below(request.terms.max_sun_height, request.place, timeline.start + at)
+    }
+  }
+
+  margin_is_safe(request.terms.max_sun_height)
+}
+
+// A usual start never changes whether there's a tour, how long it is, or why there's none. This too
+// is stated without `windows.is_placed`.
+pub proof fn usual_only_moves_tours(request: Request, date: Date) {
+  claim if not time_off.is_named(date, request.off) and plan_night(request, date) returns night {
+    chosen = windows.choose(observe(request.place, night.timeline), request.terms)
+    is_same_but_for_start(night.outcome, chosen)
+  }
+}
 
 spec fn is_same_but_for_start(outcome: Outcome, other: Outcome) -> Bool {
   match (outcome, other) {

@@ -16,9 +16,9 @@ fn timestamp(evening: Date, shown: ShownTime) -> Text {
 
 fn row(night: Night, clock: WallClock) -> Text {
   outcome = match night.outcome {
-    :tour(window) => {
-      (start, end) = night.times_of(window, clock)
-      "{timestamp(night.date, start)},{timestamp(night.date, end)},{window.end - window.start},"
+    :tour(tour) => {
+      (start, end) = night.times_of(tour, clock)
+      "{timestamp(night.date, start)},{timestamp(night.date, end)},{tour.end - tour.start},"
     }
     :no_tour(reason) => ",,,{reason.name}"
   }

@@ -97,7 +97,7 @@ fn has_run(minutes: [Minute], length: Length, passes: pure fn(Minute) -> Bool) -
 pub fn choose(minutes: [Minute], terms: Terms) -> Outcome {
   claim is_right(result, minutes, terms)
 
-  if best_window(minutes, terms) is some(window) { return :tour(window) }
+  if best_window(minutes, terms) is some(best) { return :tour(best) }
 
   fits_hours = has_run(minutes, terms.shortest, minute => terms.hours.covers(minute.reading))
   if not fits_hours { return :no_tour(:hours) }
@@ -112,25 +112,20 @@ pub fn choose(minutes: [Minute], terms: Terms) -> Outcome {
   :no_tour(if fits_moon { :step } else { :moon })
 }
 
-// Returns a tour of the same real length that starts when the clock first shows `usual`. If there's
-// no such tour that meets the terms, it returns `tour` as it is.
-pub fn move_to(usual: UsualStart, tour: Window, minutes: [Minute], terms: Terms) -> Window {
-  claim if is_suitable(tour.start, tour.end, minutes, terms) {
-    is_placed(result, tour, usual, minutes, terms)
+// Returns the tour: the `best` window, moved to start when the clock first shows `usual`, with the
+// same real length. If it wouldn't meet the terms there, the tour is `best` as it is.
+pub fn move_to(usual: UsualStart, best: Window, minutes: [Minute], terms: Terms) -> Window {
+  claim if is_suitable(best.start, best.end, minutes, terms) {
+    is_placed(result, best, usual, minutes, terms)
   }
 
-  // No usual time makes a tour too bright, or puts it outside the hours or off the step.
-  claim if is_suitable(tour.start, tour.end, minutes, terms) {
-    is_suitable(result.start, result.end, minutes, terms)
-  }
-
-  start = minutes.find_where(minute => minute.reading == usual.reading) else return tour
-  end = start + tour.end - tour.start
+  start = minutes.find_where(minute => minute.reading == usual.reading) else return best
+  end = start + best.end - best.start
   fits = end <= minutes.size
     and minutes[start..end].all(minute => minute.meets(terms))
     and terms.step.lands_on(usual.reading)
     and terms.step.lands_on(minutes[end - 1].reading + 1)
-  if fits { Window { start, end } } else { tour }
+  if fits { Window { start, end } } else { best }
 }
 
 // The rest of this file states the rules for the claims, apart from the code that follows them.
@@ -220,10 +215,10 @@ spec fn is_first_reason(reason: Reason, minutes: [Minute], terms: Terms) -> Bool
   }
 }
 
-// The tour is the best there is, or else there's none and the reason is true.
+// The window is the best there is, or else there's none and the reason is true.
 pub spec fn is_right(outcome: Outcome, minutes: [Minute], terms: Terms) -> Bool {
   match outcome {
-    :tour(window) => is_best(window, minutes, terms)
+    :tour(best) => is_best(best, minutes, terms)
     :no_tour(reason) => is_best(none, minutes, terms) and is_first_reason(reason, minutes, terms)
   }
 }
@@ -234,15 +229,15 @@ spec fn is_first_showing(at: Int, usual: UsualStart, minutes: [Minute]) -> Bool 
     and every earlier in 0..at { minutes[earlier].reading != usual.reading }
 }
 
-// `tour` is `found` moved to the usual start if it could run there, and otherwise `found` itself.
+// `tour` is `best` moved to the usual start if it could run there, and otherwise `best` itself.
 pub spec fn is_placed(
   tour: Window,
-  found: Window,
+  best: Window,
   usual: UsualStart,
   minutes: [Minute],
   terms: Terms,
 ) -> Bool {
-  length = found.end - found.start
+  length = best.end - best.start
   can_move = any at in 0..minutes.size {
     is_first_showing(at, usual, minutes) and is_suitable(at, at + length, minutes, terms)
   }
@@ -250,6 +245,6 @@ pub spec fn is_placed(
   if can_move {
     is_first_showing(tour.start, usual, minutes) and tour.end - tour.start == length
   } else {
-    tour == found
+    tour == best
   }
 }

@@ -90,22 +90,22 @@ test "a tour stays if a minute of it would be too bright, after hours or in the 
     ("000011", "12:00-12:00"),
     ("0000", "12:00-12:00"),
   )
-  tour = Window { start: 0, end: 3 }
-  expect move_to(usual_start("12:04"), tour, night(picture), terms(working)) == tour
+  best = Window { start: 0, end: 3 }
+  expect move_to(usual_start("12:04"), best, night(picture), terms(working)) == best
 }
 
 // This tour is three minutes long on a step of two, since the clock skips a minute of it.
 test "a tour stays if it would start or end off the step" {
   var minutes = night("00011111")
   for edit minute in minutes[1..] { minute.reading += 1 }
-  tour = Window { start: 0, end: 3 }
-  expect best_window(minutes, terms(step: 2)) == tour
-  expect move_to(usual_start(each("12:04", "12:05")), tour, minutes, terms(step: 2)) == tour
+  best = Window { start: 0, end: 3 }
+  expect best_window(minutes, terms(step: 2)) == best
+  expect move_to(usual_start(each("12:04", "12:05")), best, minutes, terms(step: 2)) == best
 }
 
 test "a tour stays if it only fits the second time that the clock shows the usual start" {
   var minutes = night("000M1111")
   for edit minute in minutes[5..] { minute.reading -= 2 }
-  tour = Window { start: 0, end: 3 }
-  expect move_to(usual_start("12:03"), tour, minutes, terms()) == tour
+  best = Window { start: 0, end: 3 }
+  expect move_to(usual_start("12:03"), best, minutes, terms()) == best
 }
