@@ -2,7 +2,7 @@
 
 ## Rules that must always hold
 1. Every night from my first date to my last has exactly one column, or one line of the list, in order, even when the sun never rises or never sets. A run of more than 3660 nights is refused before any is worked out, and never cut short.
-2. A tour starts and ends on my step, and doesn't cross noon, even if my working hours do. No part of it is brighter than I asked for, from twilight or from the moon, or outside my working hours as my clock shows them, even on a night when it changes.
+2. A tour lasts from my shortest length to my longest, starts and ends on my step, and doesn't cross noon, even if my working hours do. No part of it is brighter than I asked for, from twilight or from the moon, or outside my working hours as my clock shows them, even on a night when it changes.
 3. A night has no tour if it's a night off or no window keeps rule 2, and only then. A night off changes no other night's tour.
 4. A tour is its night's best window: the longest, up to a full tour, then the darkest, then the earliest. `--usual` moves it to the first time that night's clock shows my usual time, if it keeps rule 2 there. Otherwise, or if the clock skips that time, it stays where it was. So `--usual` never changes which nights have a tour, how long a tour really is, or why a night has none.
 5. The shading and the marks are at the times when they really happen. A mark shows every minute of its tour, on the right pass of the clock, and no other.
